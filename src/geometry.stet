@@ -1,0 +1,87 @@
+// Positions and offsets, in whole millimeters and quarter turns. Nothing is rounded as scans are
+// placed, so every laptop gets the same answer.
+
+// Quarter turns about the vertical z axis. One turn takes the x axis to the y axis.
+pub type Turns = Int where 0 <= it <= 3
+
+pub type Distance = Int where it >= 0
+
+// Where one scan sits relative to another, along that other scan's own axes. Its parts are narrower
+// than a Pose's, so that it would take billions of links to overflow one.
+pub data Offset { x: i32 = 0, y: i32 = 0, z: i32 = 0, turns: Turns = 0 }
+
+// Where a scan sits in a frame. The default is the frame's origin.
+pub data Pose { x: Int = 0, y: Int = 0, z: Int = 0, turns: Turns = 0 }
+
+// How far apart two poses are. The distance is rounded up, and the turns go the shorter way round.
+pub data Miss { distance: Distance, turns: Turns }
+
+spec fn cosine(turns: Turns) -> Int { [1, 0, -1, 0][turns] }
+spec fn sine(turns: Turns) -> Int { [0, 1, 0, -1][turns] }
+
+// Whether `to` is exactly where the offset says that it is, as seen from `from`.
+pub spec fn fits_exactly(from: Pose, offset: Offset, to: Pose) -> Bool {
+  to.x == from.x + offset.x * cosine(from.turns) - offset.y * sine(from.turns)
+    and to.y == from.y + offset.x * sine(from.turns) + offset.y * cosine(from.turns)
+    and to.z == from.z + offset.z
+    and to.turns == (from.turns + offset.turns) % 4
+}
+
+pub spec fn are_within(a: Pose, b: Pose, tolerance: Int) -> Bool {
+  a.turns == b.turns and squared_distance(a, b) <= tolerance * tolerance
+}
+
+spec fn squared_distance(a: Pose, b: Pose) -> Int {
+  (a.x - b.x) * (a.x - b.x) + (a.y - b.y) * (a.y - b.y) + (a.z - b.z) * (a.z - b.z)
+}
+
+fn rotated(x: Int, y: Int, turns: Turns) -> (Int, Int) {
+  match turns {
+    0 => (x, y)
+    1 => (-y, x)
+    2 => (-x, -y)
+    3 => (y, -x)
+  }
+}
+
+// The pose of a scan that was measured from this one.
+pub fn Pose.forward(self, offset: Offset) -> Pose {
+  claim fits_exactly(self, offset, result)
+
+  (x, y) = rotated(offset.x, offset.y, @turns)
+  Pose { x: @x + x, y: @y + y, z: @z + offset.z, turns: (@turns + offset.turns) % 4 }
+}
+
+// The pose of the scan that this one was measured from.
+pub fn Pose.backward(self, offset: Offset) -> Pose {
+  claim fits_exactly(result, offset, self)
+
+  turns = (@turns - offset.turns).floor_mod(4)
+  (x, y) = rotated(offset.x, offset.y, turns)
+  Pose { x: @x - x, y: @y - y, z: @z - offset.z, turns }
+}
+
+// How far apart two poses are, or none if they agree to within the tolerance.
+pub fn miss_beyond(a: Pose, b: Pose, tolerance: Distance) -> Miss? {
+  claim (result is none) == are_within(a, b, tolerance)
+
+  squared = square(a.x - b.x) + square(a.y - b.y) + square(a.z - b.z)
+  turns = (a.turns - b.turns).abs()
+  if turns == 0 and squared <= square(tolerance) { return none }
+  Miss { distance: root_rounded_up(squared), turns: min(turns, 4 - turns) }
+}
+
+fn square(n: Int) -> i128 { i128(n) * n }
+
+// Rounding up keeps a miss of 10.05 mm from being shown as equal to a tolerance of 10 mm.
+fn root_rounded_up(squared: i128) -> Distance {
+  require squared <= square(Int.max_value())
+
+  var low = 0, high = Int.max_value()
+  while low < high {
+    middle = low + (high - low) / 2
+    if square(middle) < squared { low = middle + 1 } else { high = middle }
+  }
+
+  low
+}
