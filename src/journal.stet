@@ -21,6 +21,12 @@ pub data Entry { id: EntryId, content: Content }
 // A measurement together with the id of the entry that holds it.
 pub data Link { id: EntryId, from: Scan, to: Scan, offset: Offset }
 
+pub spec fn Link.touches(self, scan: Scan) -> Bool { @from == scan or @to == scan }
+
+pub fn Link.other_end(self, scan: Scan) -> Scan {
+  if scan == @from { @to } else { @from }
+}
+
 pub type Journal { pub readonly entries: Map<EntryId, Content> }
   // No entry is ever changed or removed.
   claim every method { @includes(old self) }

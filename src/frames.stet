@@ -1,0 +1,151 @@
+// Chooses which links to trust, and places each scan in a frame by them.
+import ./geometry { Pose, fits_exactly }
+import ./journal { Link, Scan }
+
+pub data Placement {
+  origin: Scan,  // Scans share a frame if they have the same origin.
+  pose: Pose = Pose {},
+  depth: Size = 0,    // How many trusted links lead here from the origin.
+  via: Link? = none,  // The last of those links.
+}
+
+pub type Placements = Map<Scan, Placement>
+
+// Whether a chain of exactly `length` links leads from `start` to `end`, each in either direction.
+pub spec fn has_chain(links: [Link], start: Scan, end: Scan, length: Int) -> Bool {
+  if length <= 0 { return start == end }
+  any link in links {
+    link.touches(end) and has_chain(links, start, link.other_end(end), length - 1)
+  }
+}
+
+pub spec fn share_frame(placed: Placements, a: Scan, b: Scan) -> Bool {
+  placed.get(a) is some(first) and placed.get(b) is some(second) and first.origin == second.origin
+}
+
+// Each scan is either its frame's origin, or sits exactly where one of the links puts it relative
+// to a scan that's a step nearer the origin.
+pub spec fn follows_links(placed: Placements, links: [Link]) -> Bool {
+  every scan, placement in placed {
+    if placement.via is some(link) {
+      links.has(link)
+        and link.touches(scan)
+        and share_frame(placed, link.from, link.to)
+        and placed[link.other_end(scan)].depth + 1 == placement.depth
+        and fits_exactly(placed[link.from].pose, link.offset, placed[link.to].pose)
+    } else {
+      placement == Placement { origin: scan }
+    }
+  }
+}
+
+// Each scan that's still unplaced at its turn becomes the origin of a new frame.
+pub fn place(scans: [Scan], links: [Link]) -> Placements {
+  claim every scan in scans { result.has(scan) }
+  claim every link in links { share_frame(result, link.from, link.to) }
+  claim follows_links(result, links)
+  proved require every link in links { scans.has(link.from) }
+
+  touching = links_by_scan(links)
+  var placed = Placements()
+  for at, scan in scans {
+    invariant every done in scans[..at] { placed.has(done) }
+    invariant follows_links(placed, links) and is_open_only_at(placed, links, [])
+
+    if not placed.has(scan) { add_frame(edit placed, scan, links, touching) }
+  }
+
+  placed
+}
+
+// For each scan, where the links that touch it are in the list of links.
+type LinkIndex = Map<Scan, List<Size>>
+
+spec fn is_index_of(touching: LinkIndex, links: [Link]) -> Bool {
+  (every scan, found in touching {
+    every at in found { at < links.size and links[at].touches(scan) }
+  })
+    and every at, link in links {
+      touching.get(link.from) is some(from)
+        and from.has(at)
+        and touching.get(link.to) is some(to)
+        and to.has(at)
+    }
+}
+
+fn links_by_scan(links: [Link]) -> LinkIndex {
+  claim is_index_of(result, links)
+
+  var touching = LinkIndex()
+  for at, link in links {
+    invariant is_index_of(touching, links[..at])
+
+    touching.get_or_insert(link.from, []).push(at)
+    touching.get_or_insert(link.to, []).push(at)
+  }
+
+  touching
+}
+
+// No link joins two frames, and only those of the `open` scans lead to scans that aren't placed
+// yet.
+spec fn is_open_only_at(placed: Placements, links: [Link], open: [Scan]) -> Bool {
+  every link in links {
+    match (placed.has(link.from), placed.has(link.to)) {
+      (true, true) => share_frame(placed, link.from, link.to)
+      (true, false) => open.has(link.from)
+      (false, true) => open.has(link.to)
+      (false, false) => true
+    }
+  }
+}
+
+// Searches breadth first, so that each scan is placed by a shortest chain.
+fn add_frame(edit placed: Placements, origin: Scan, links: [Link], touching: LinkIndex) {
+  proved require is_index_of(touching, links) and not placed.has(origin)
+  proved require follows_links(placed, links) and is_open_only_at(placed, links, [])
+  claim follows_links(placed, links) and is_open_only_at(placed, links, [])
+  claim placed.has(origin) and every scan, _ in old placed { placed.has(scan) }
+
+  placed[origin] = Placement { origin }
+  var reached: List<Scan> = [origin], done: Size = 0
+  while done < reached.size {
+    invariant placed.has(origin) and every scan, _ in old placed { placed.has(scan) }
+    invariant every scan in reached { placed.get(scan)?.origin == origin }
+    invariant follows_links(placed, links) and is_open_only_at(placed, links, reached[done..])
+
+    scan = reached[done]
+    found = touching.get(scan) else []
+    for count, at in found {
+      invariant done < reached.size and reached[done] == scan
+      invariant placed.has(origin) and every other, _ in old placed { placed.has(other) }
+      invariant every other in reached { placed.get(other)?.origin == origin }
+      invariant follows_links(placed, links) and is_open_only_at(placed, links, reached[done..])
+      invariant every seen in found[..count] { placed.has(links[seen].other_end(scan)) }
+
+      neighbor = links[at].other_end(scan)
+      if not placed.has(neighbor) {
+        place_neighbor(edit placed, scan, links, at)
+        reached.push(neighbor)
+      }
+    }
+
+    done += 1
+  }
+}
+
+// Trusts `links[at]`, which leads from `scan` to a scan that isn't placed yet.
+fn place_neighbor(edit placed: Placements, scan: Scan, links: [Link], at: Size) {
+  proved require at < links.size and links[at].touches(scan) and follows_links(placed, links)
+  proved require placed.has(scan) and not placed.has(links[at].other_end(scan))
+  claim follows_links(placed, links)
+
+  link = links[at]
+  Placement { origin, pose, depth, .. } = placed[scan]
+  placed[link.other_end(scan)] = Placement {
+    origin,
+    pose: if scan == link.from { pose.forward(link.offset) } else { pose.backward(link.offset) },
+    depth: depth + 1,
+    via: link,
+  }
+}
