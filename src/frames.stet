@@ -41,15 +41,16 @@ pub spec fn follows_links(placed: Placements, links: [Link]) -> Bool {
 
 // Each scan that's still unplaced at its turn becomes the origin of a new frame.
 pub fn place(scans: [Scan], links: [Link]) -> Placements {
-  claim every scan in scans { result.has(scan) }
+  proved require every link in links { scans.has(link.from) and scans.has(link.to) }
+  claim every scan: Scan { result.has(scan) == scans.has(scan) }
   claim every link in links { share_frame(result, link.from, link.to) }
   claim follows_links(result, links)
-  proved require every link in links { scans.has(link.from) }
 
   touching = links_by_scan(links)
   var placed = Placements()
   for at, scan in scans {
     invariant every done in scans[..at] { placed.has(done) }
+    invariant every done, _ in placed { scans.has(done) }
     invariant follows_links(placed, links) and is_open_only_at(placed, links, [])
 
     if not placed.has(scan) { add_frame(edit placed, scan, links, touching) }
@@ -100,17 +101,31 @@ spec fn is_open_only_at(placed: Placements, links: [Link], open: [Scan]) -> Bool
   }
 }
 
+// No scan has been dropped, and the new ones are the origin and some that the links touch.
+spec fn has_grown_from(
+  placed: Placements,
+  before: Placements,
+  origin: Scan,
+  links: [Link],
+) -> Bool {
+  placed.has(origin)
+    and (every scan, _ in before { placed.has(scan) })
+    and every scan, _ in placed {
+      before.has(scan) or scan == origin or any link in links { link.touches(scan) }
+    }
+}
+
 // Searches breadth first, so that each scan is placed by a shortest chain.
 fn add_frame(edit placed: Placements, origin: Scan, links: [Link], touching: LinkIndex) {
   proved require is_index_of(touching, links) and not placed.has(origin)
   proved require follows_links(placed, links) and is_open_only_at(placed, links, [])
   claim follows_links(placed, links) and is_open_only_at(placed, links, [])
-  claim placed.has(origin) and every scan, _ in old placed { placed.has(scan) }
+  claim has_grown_from(placed, old placed, origin, links)
 
   placed[origin] = Placement { origin }
   var reached: List<Scan> = [origin], done: Size = 0
   while done < reached.size {
-    invariant placed.has(origin) and every scan, _ in old placed { placed.has(scan) }
+    invariant has_grown_from(placed, old placed, origin, links)
     invariant every scan in reached { placed.get(scan)?.origin == origin }
     invariant follows_links(placed, links) and is_open_only_at(placed, links, reached[done..])
 
@@ -118,7 +133,7 @@ fn add_frame(edit placed: Placements, origin: Scan, links: [Link], touching: Lin
     found = touching.get(scan) else []
     for count, at in found {
       invariant done < reached.size and reached[done] == scan
-      invariant placed.has(origin) and every other, _ in old placed { placed.has(other) }
+      invariant has_grown_from(placed, old placed, origin, links)
       invariant every other in reached { placed.get(other)?.origin == origin }
       invariant follows_links(placed, links) and is_open_only_at(placed, links, reached[done..])
       invariant every seen in found[..count] { placed.has(links[seen].other_end(scan)) }

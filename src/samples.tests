@@ -18,3 +18,25 @@ pub fn journal_of(entries: [Entry]) -> Journal {
   for entry in entries { merged.add(entry) }
   merged
 }
+
+// Generated surveys have few scans and small offsets, so that loops and near misses are common.
+pub type Room = a | b | c | d | e | f
+pub type Nudge = i32 where -3 <= it <= 3
+
+pub type Move =
+  | measure(from: Room, to: Room, Offset)
+  | measure_nearby(from: Room, to: Room, x: Nudge, y: Nudge)
+  | retract(target: u8)
+
+// Two laptops take turns. A retraction can name any entry, even a later one.
+pub fn entries_of(moves: [Move]) -> List<Entry> {
+  List.filled_by(moves.size, at => match moves[at] {
+    :measure(from, to, offset) => link_entry(id_at(at), from.name, to.name, offset)
+    :measure_nearby(from, to, x, y) => link_entry(id_at(at), from.name, to.name, Offset { x, y })
+    :retract(target) => retraction_entry(id_at(at), id_at(Int(target) % moves.size))
+  })
+}
+
+fn id_at(at: Int) -> EntryId {
+  if at % 2 == 0 { badr(at / 2 + 1) } else { amal(at / 2 + 1) }
+}

@@ -1,0 +1,96 @@
+// What a laptop makes of its journal: where each scan is, and which loops disagree. It's worked out
+// afresh from the whole journal, so it keeps no trace of how the entries arrived.
+import ./frames { Placements, follows_links, has_chain, share_frame }
+import ./geometry { Distance, Miss, are_within }
+import ./journal { Journal, Link, Scan }
+
+// An unused link, and how far it puts its `to` scan from where that scan was placed.
+pub data Conflict { link: Link, miss: Miss }
+
+pub data Layout { links: List<Link>, placements: Placements, conflicts: List<Conflict> }
+
+pub spec fn agrees(placed: Placements, link: Link, tolerance: Distance) -> Bool {
+  placed.get(link.from) is some(from)
+    and placed.get(link.to) is some(to)
+    and are_within(from.pose.forward(link.offset), to.pose, tolerance)
+}
+
+pub fn Layout.of(journal: Journal, tolerance: Distance) -> Layout {
+  // It uses every link that hasn't been retracted, and no other, and it places every scan.
+  claim every link: Link { result.links.has(link) == journal.is_standing(link) }
+  claim every scan: Scan { result.placements.has(scan) == journal.mentions(scan) }
+
+  // Each scan sits exactly where its trusted link says.
+  claim follows_links(result.placements, result.links)
+
+  // Every scan in a frame has a chain of remaining links to that frame's origin, and no remaining
+  // link joins two frames.
+  claim every scan, placement in result.placements {
+    has_chain(result.links, placement.origin, scan, placement.depth)
+  }
+
+  claim every link in result.links { share_frame(result.placements, link.from, link.to) }
+
+  // A link is reported if, and only if, it misses by more than the tolerance.
+  claim every link in result.links {
+    agrees(result.placements, link, tolerance)
+      or any conflict in result.conflicts { conflict.link == link }
+  }
+
+  claim every conflict in result.conflicts {
+    result.links.has(conflict.link) and not agrees(result.placements, conflict.link, tolerance)
+  }
+
+  links = journal.standing_links()
+  placements = frames.place(journal.scans(), links)
+  prove every scan, placement in placements {
+    has_chain(links, placement.origin, scan, placement.depth)
+  } by {
+    trusted_links_lead_to_origin(placements, links, scan)
+  }
+
+  prove every scan, _ in placements { journal.mentions(scan) }
+  conflicts = find_conflicts(placements, links, tolerance)
+  Layout { links, placements, conflicts }
+}
+
+// Trusted links fit exactly, so checking them too does no harm.
+fn find_conflicts(placed: Placements, links: [Link], tolerance: Distance) -> List<Conflict> {
+  claim every link in links {
+    agrees(placed, link, tolerance) or any conflict in result { conflict.link == link }
+  }
+
+  claim every conflict in result {
+    links.has(conflict.link) and not agrees(placed, conflict.link, tolerance)
+  }
+
+  links.filter_map(link => {
+    measured = placed[link.from].pose.forward(link.offset)
+    Conflict { link, miss: try geometry.miss_beyond(measured, placed[link.to].pose, tolerance) }
+  })
+}
+
+// Journals with the same entries, in whatever order, give the same positions and the same
+// conflicts.
+pub proof fn order_of_arrival_is_ignored(a: Journal, b: Journal, tolerance: Distance) {
+  require a.entries == b.entries
+  claim if Layout.of(a, tolerance) returns first and Layout.of(b, tolerance) returns second {
+    identical(first, second)
+  }
+
+  same_members_sorted(a.standing_links(), b.standing_links(), (x, y) => x.id < y.id)
+  prove every scan: Scan { a.mentions(scan) == b.mentions(scan) }
+  prove every scan in a.scans() { a.mentions(scan) and b.scans().has(scan) }
+  prove every scan in b.scans() { b.mentions(scan) and a.scans().has(scan) }
+  same_members_sorted(a.scans(), b.scans(), (x, y) => x < y)
+}
+
+proof fn trusted_links_lead_to_origin(placed: Placements, links: [Link], scan: Scan) {
+  require follows_links(placed, links) and placed.has(scan)
+  claim has_chain(links, placed[scan].origin, scan, placed[scan].depth)
+  decreases placed[scan].depth
+
+  if placed[scan].via is some(link) {
+    trusted_links_lead_to_origin(placed, links, link.other_end(scan))
+  }
+}
