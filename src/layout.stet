@@ -70,6 +70,41 @@ fn find_conflicts(placed: Placements, links: [Link], tolerance: Distance) -> Lis
   })
 }
 
+// The scans of each frame, by its origin. Both are in order of their names.
+pub fn Layout.groups(self) -> Map<Scan, List<Scan>> {
+  claim every origin, scans in result {
+    every scan in scans { @placements.get(scan)?.origin == origin }
+  }
+
+  claim every scan, placement in @placements {
+    result.get(placement.origin) is some(scans) and scans.has(scan)
+  }
+
+  @placements.keys().sorted().group_by(scan => copy @placements[scan].origin)
+}
+
+// The loop that an unused link closes, in walking order: that link, and then the trusted links that
+// lead from its `to` scan back to its `from` scan.
+pub fn Layout.loop_closed_by(self, unused: Link) -> List<Link> {
+  var outward: List<Link> = [unused], homeward = List<Link>()
+  var ahead = copy unused.to, behind = copy unused.from
+  while ahead != behind {
+    if @placements[ahead].depth >= @placements[behind].depth {
+      outward.push(@step_toward_origin(edit ahead))
+    } else {
+      homeward.push(@step_toward_origin(edit behind))
+    }
+  }
+
+  outward + homeward.reversed()
+}
+
+fn Layout.step_toward_origin(self, edit scan: Scan) -> Link {
+  link = @placements[scan].via else panic("a link's ends meet at their origin, or before it")
+  scan = link.other_end(scan)
+  link
+}
+
 // Journals with the same entries, in whatever order, give the same positions and the same
 // conflicts.
 pub proof fn order_of_arrival_is_ignored(a: Journal, b: Journal, tolerance: Distance) {

@@ -32,6 +32,25 @@ test "shuffled and repeated entries give the same layout" (moves: List<Move>, se
   expect Layout.of(journal_of(arrivals), 2) == Layout.of(journal_of(entries), 2)
 }
 
+test "a conflict's loop returns to its start by trusted links, and visits no scan twice" (
+  moves: List<Move>,
+) {
+  layout = Layout.of(journal_of(entries_of(moves)), 0)
+  for conflict in layout.conflicts {
+    var scan = copy conflict.link.from, visited = Set<Scan>()
+    for at, link in layout.loop_closed_by(conflict.link) {
+      expect (link == conflict.link) == (at == 0)
+      expect layout.placements.any((_, placement) => placement.via == link) == (at > 0)
+      expect scan == link.from or scan == link.to
+      scan = link.other_end(scan)
+      is_new = visited.add(scan)
+      expect is_new
+    }
+
+    expect scan == conflict.link.from and not visited.is_empty()
+  }
+}
+
 // The model keeps each scan's best route so far, and tries every link until no route improves.
 data Route { origin: Scan, ids: List<EntryId> = [], pose: Pose = Pose {} }
 
