@@ -47,6 +47,17 @@ pub spec fn Journal.mentions(self, scan: Scan) -> Bool {
   }
 }
 
+// Once a journal has a retraction, nothing that's added later brings that link back.
+pub proof fn retraction_is_final(
+  earlier: Journal,
+  later: Journal,
+  retraction: EntryId,
+  link: Link,
+) {
+  require earlier.entries.get(retraction) == :retraction(link.id) and later.includes(earlier)
+  claim not later.is_standing(link)
+}
+
 pub fn Journal.new() -> Journal { Journal { entries: Map() } }
 
 // Adds an entry, unless the journal already has one with its id.
