@@ -1,0 +1,143 @@
+// Reads the script of a survey, which has one event on each line. README.md describes the format.
+import ./geometry { Offset, Turns }
+import ./journal { EntryId, EntryNumber, Measurement }
+import ./radio { Contact, Faults, Percent }
+
+pub type Event =
+  | link(laptop: Text, Measurement)
+  | retract(laptop: Text, link: EntryId)
+  | meet(Contact)
+  | faults(Faults)
+  | sync
+  | show(laptop: Text)
+
+// Its events only name its own laptops.
+pub type Script { pub readonly laptops: Set<Text>, pub readonly events: List<Event> }
+
+pub data BadLine { reason: Text }
+
+table Keyword | usage: Str {
+  laptops     | "laptops NAME..."
+  link        | "link LAPTOP FROM TO X Y Z TURNS"
+  retract     | "retract LAPTOP LINK"
+  meet        | "meet LAPTOP LAPTOP [for MESSAGES] [lose MESSAGE]... [crash LAPTOP]..."
+  faults      | "faults [loss PERCENT] [delay PERCENT] [repeat PERCENT]"
+  sync        | "sync"
+  show        | "show LAPTOP"
+}
+
+fn Keyword.misused(self) -> BadLine { BadLine { reason: "expected `{@usage}`" } }
+fn unexpected(word: Str, wanted: Str) -> BadLine { BadLine { reason: "`{word}` isn't {wanted}" } }
+
+pub fn Script.new() -> Script { Script { laptops: Set(), events: [] } }
+
+pub fn Script.add_line(edit self, line: [u8]) {
+  text = line.cut('#').0.utf8() else fail BadLine { reason: "it isn't UTF-8" }
+  words = text.words().list()
+  if words.any(word => word.chars.any(c => c.is_unsafe_to_print())) {
+    fail BadLine { reason: "it has a control character" }
+  }
+
+  first = words.first() else return
+  keyword = Keyword.from_name(first)
+    else fail unexpected(first, "one of: {Keyword.all.map(known => known.name).join(", ")}")
+  match (keyword, words[1..]) {
+    (:laptops, [_, ..]) => for name in words[1..] { @declare(name) }
+    (:link, [name, from, to, x, y, z, turns]) => {
+      if from == to { fail BadLine { reason: "a link needs two different scans" } }
+      offset = Offset {
+        x: parse_length(x),
+        y: parse_length(y),
+        z: parse_length(z),
+        turns: parse_turns(turns),
+      }
+
+      @events.push(:link(@laptop(name), Measurement { from, to, offset }))
+    }
+    (:retract, [name, link]) => {
+      id = parse_id(link) else fail unexpected(link, "a link's id, such as amal:1")
+      @events.push(:retract(@laptop(name), EntryId { ..id, author: @laptop(id.author) }))
+    }
+    (:meet, [a, b, ..]) => @events.push(:meet(parse_contact(@laptop(a), @laptop(b), words[3..])))
+    (:faults, options) => @events.push(:faults(parse_faults(options)))
+    (:sync, []) => @events.push(:sync)
+    (:show, [name]) => @events.push(:show(@laptop(name)))
+    else => fail keyword.misused()
+  }
+}
+
+// Two laptops with one name would give different entries the same ids.
+fn Script.declare(edit self, name: Str) {
+  if not @laptops.add(name) {
+    fail BadLine { reason: "there's already a laptop called `{name}`" }
+  }
+}
+
+fn Script.laptop(self, name: Str) -> Text {
+  if not @laptops.has(name) { fail unexpected(name, "on an earlier `laptops` line") }
+  name
+}
+
+fn parse_contact(first: Str, second: Str, options: [Str]) -> Contact {
+  if first == second { fail BadLine { reason: "a laptop can't meet itself" } }
+  var contact = Contact { first, second }
+  for option in options.chunks(2) {
+    match option {
+      ["for", count] =>
+        contact.length = parse_size(count) else fail unexpected(count, "a number of messages")
+      ["lose", number] =>
+        contact.lost.push(parse_number(number, 1, Int.max_value(), "a message's number"))
+      ["crash", name] => {
+        if name != first and name != second { fail unexpected(name, "in this contact") }
+        contact.crashing.push(name)
+      }
+      else => fail Keyword.meet.misused()
+    }
+  }
+
+  contact
+}
+
+fn parse_faults(options: [Str]) -> Faults {
+  var faults = Faults {}
+  for option in options.chunks(2) {
+    match option {
+      ["loss", percent] => faults.loss = parse_percent(percent)
+      ["delay", percent] => faults.delay = parse_percent(percent)
+      ["repeat", percent] => faults.repeat = parse_percent(percent)
+      else => fail Keyword.faults.misused()
+    }
+  }
+
+  faults
+}
+
+fn parse_id(word: Str) -> EntryId? {
+  (author, number) = word.cut_last(':')
+  EntryId { author, number: try EntryNumber.of(try (try number).parse_digits(10)) }
+}
+
+fn parse_size(word: Str) -> Size? { Size.of(try word.to_int()) }
+
+fn parse_length(word: Str) -> i32 {
+  i32(
+    parse_number(
+      word,
+      i32.min_value(),
+      i32.max_value(),
+      "a whole number of millimeters that fits in 32 bits",
+    )
+  )
+}
+
+// Larger numbers are refused, since they're probably degrees.
+fn parse_turns(word: Str) -> Turns {
+  parse_number(word, -3, 3, "a number of quarter turns from -3 to 3").floor_mod(4)
+}
+
+fn parse_percent(word: Str) -> Percent { parse_number(word, 0, 100, "a percentage from 0 to 100") }
+
+fn parse_number(word: Str, low: Int, high: Int, wanted: Str) -> Int {
+  if word.to_int() is some(number) and low <= number <= high { return number }
+  fail unexpected(word, wanted)
+}

@@ -1,0 +1,56 @@
+import ./samples { amal }
+
+fn parse(line: [u8]) -> List<Event> {
+  var script = Script()
+  script.add_line("laptops amal badr carla")
+  script.add_line(line)
+  script.events
+}
+
+test "reads each kind of line" {
+  offset = Offset { x: 2_147_483_647, y: -2_147_483_648, z: 5, turns: 3 }
+  expect parse("link amal مدخل well 2147483647 -2147483648 +5 -1")
+    == [:link("amal", Measurement { from: "مدخل", to: "well", offset })]
+  expect parse("retract badr amal:12") == [:retract("badr", amal(12))]
+  expect parse("meet amal badr") == [:meet(Contact { first: "amal", second: "badr" })]
+  expect parse("meet amal badr lose 3 for 9 crash badr lose 5") == [
+    :meet(Contact { first: "amal", second: "badr", length: 9, lost: [3, 5], crashing: ["badr"] }),
+  ]
+  expect parse("faults repeat 1 loss 100 delay 3")
+    == [:faults(Faults { loss: 100, delay: 3, repeat: 1 })]
+  expect parse("faults") == [:faults(Faults {})]
+  expect parse("\tsync  # back at camp") == [:sync]
+  expect parse("show carla") == [:show("carla")]
+  expect parse("# show carla").is_empty() and parse("").is_empty()
+}
+
+fn refusal(line: [u8]) -> Text {
+  _ = parse(line) catch bad { return bad.reason }
+  "accepted"
+}
+
+test refusal {
+  "dig"                        => "`dig` isn't one of: laptops, link, retract, meet, faults, sync, show"
+  "laptops"                    => "expected `laptops NAME...`"
+  "laptops dina amal"          => "there's already a laptop called `amal`"
+  "show dina"                  => "`dina` isn't on an earlier `laptops` line"
+  "link amal a b 1 2 3"        => "expected `link LAPTOP FROM TO X Y Z TURNS`"
+  "link amal a a 0 0 0 0"      => "a link needs two different scans"
+  "link amal a b 1.5 0 0 0"    => "`1.5` isn't a whole number of millimeters that fits in 32 bits"
+  "link amal a b 0 0 0 90"     => "`90` isn't a number of quarter turns from -3 to 3"
+  "retract amal 3"             => "`3` isn't a link's id, such as amal:1"
+  "retract amal amal:0"        => "`amal:0` isn't a link's id, such as amal:1"
+  "retract amal dina:1"        => "`dina` isn't on an earlier `laptops` line"
+  "meet amal amal"             => "a laptop can't meet itself"
+  "meet amal badr for -1"      => "`-1` isn't a number of messages"
+  "meet amal badr lose 0"      => "`0` isn't a message's number"
+  "meet amal badr crash carla" => "`carla` isn't in this contact"
+  "faults loss 101"            => "`101` isn't a percentage from 0 to 100"
+  "faults loss"                => "expected `faults [loss PERCENT] [delay PERCENT] [repeat PERCENT]`"
+  "sync now"                   => "expected `sync`"
+  [0xff]                       => "it isn't UTF-8"
+  ['a', 0x1b]                  => "it has a control character"
+}
+
+expect parse("link amal a b 0 0 2147483648 0") fails BadLine { .. }
+expect parse("meet amal badr for") fails BadLine { .. }
