@@ -4,6 +4,7 @@ import ./journal { EntryId, EntryNumber, Measurement }
 import ./radio { Contact, Faults, Percent }
 
 pub type Event =
+  | join(laptop: Text)
   | link(laptop: Text, Measurement)
   | retract(laptop: Text, link: EntryId)
   | meet(Contact)
@@ -11,8 +12,8 @@ pub type Event =
   | sync
   | show(laptop: Text)
 
-// Its events only name its own laptops.
-pub type Script { pub readonly laptops: Set<Text>, pub readonly events: List<Event> }
+// An event only names laptops that have joined by then.
+pub type Script { laptops: Set<Text>, pub readonly events: List<Event> }
 
 pub data BadLine { reason: Text }
 
@@ -71,6 +72,8 @@ fn Script.declare(edit self, name: Str) {
   if not @laptops.add(name) {
     fail BadLine { reason: "there's already a laptop called `{name}`" }
   }
+
+  @events.push(:join(name))
 }
 
 fn Script.laptop(self, name: Str) -> Text {

@@ -4,13 +4,14 @@ fn parse(line: [u8]) -> List<Event> {
   var script = Script()
   script.add_line("laptops amal badr carla")
   script.add_line(line)
-  script.events
+  script.events[3..]
 }
 
 test "reads each kind of line" {
   offset = Offset { x: 2_147_483_647, y: -2_147_483_648, z: 5, turns: 3 }
   expect parse("link amal مدخل well 2147483647 -2147483648 +5 -1")
     == [:link("amal", Measurement { from: "مدخل", to: "well", offset })]
+  expect parse("laptops dina emad") == [:join("dina"), :join("emad")]
   expect parse("retract badr amal:12") == [:retract("badr", amal(12))]
   expect parse("meet amal badr") == [:meet(Contact { first: "amal", second: "badr" })]
   expect parse("meet amal badr lose 3 for 9 crash badr lose 5") == [

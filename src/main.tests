@@ -1,0 +1,90 @@
+// These tests run the real main on a simulated machine.
+import server/scenarios { CommandResult, run_command }
+
+const tomb_survey: [u8] = embed "../examples/tomb.survey"
+const tomb_output: [u8] = embed "../examples/tomb.out"
+
+fn with_tool(scene: fn()) {
+  scenarios.run(main, autostart: false, files: [("tomb", tomb_survey.utf8_lossy())], scene)
+}
+
+test "plays the example, from a file or standard input" with scenarios {
+  with_tool(() => {
+    expected = CommandResult { stdout: tomb_output.utf8_lossy() }
+    expect run_command("run tomb") == expected
+    expect run_command("run", input: tomb_survey) == expected
+  })
+}
+
+test "the tolerance decides which loops are reported" with scenarios {
+  with_tool(() => {
+    expect run_command("run tomb --tolerance 4").stdout.contains("carla:4 misses by 5 mm")
+    expect not run_command("run tomb --tolerance 5").stdout.contains("carla:4 misses")
+  })
+}
+
+test "the seed changes what's lost, but not the positions after a sync" with scenarios {
+  with_tool(() => {
+    first = run_command("run tomb --messages").stdout
+    second = run_command("run tomb --messages --seed 2").stdout
+    expect first != second
+    expect first.cut_text("end of script").1 == second.cut_text("end of script").1
+  })
+}
+
+test "a retraction overtakes its link, and laptops that differ are shown apart" with scenarios {
+  input = """
+    laptops amal badr carla
+    link amal a b 5 0 0 0
+    retract badr amal:1
+    meet amal carla for 3
+    retract amal amal:1
+    meet amal badr for 3
+    meet carla badr for 3
+    """
+  stdout = """
+    amal records amal:1, from a to b
+    badr can't retract amal:1: it has no such link
+      1. amal sends its summary: delivered
+      2. carla sends its summary: delivered
+      3. amal sends link amal:1: delivered
+    amal meets carla: 3 sent, 0 lost, amal gains 0, carla gains 1
+    amal retracts amal:1
+      1. amal sends its summary: delivered
+      2. badr sends its summary: delivered
+      3. amal sends retraction of amal:1: delivered
+    amal meets badr: 3 sent, 0 lost, amal gains 0, badr gains 1
+      1. carla sends its summary: delivered
+      2. badr sends its summary: delivered
+      3. carla sends link amal:1: delivered
+    carla meets badr: 3 sent, 0 lost, carla gains 0, badr gains 1
+    end of script
+    == amal, badr: 2 scans in 2 unconnected groups, 0 loops over 10 mm
+    frame of a
+      scan  x  y  z  turns  placed from
+      a     0  0  0      0  -
+    frame of b
+      scan  x  y  z  turns  placed from
+      b     0  0  0      0  -
+    == carla: 2 scans in 1 group, 0 loops over 10 mm
+    frame of a
+      scan  x  y  z  turns  placed from
+      a     0  0  0      0  -
+      b     5  0  0      0  a (amal:1)
+
+    """
+  with_tool(() => {
+    expect run_command("run --messages", input: input) == CommandResult { stdout }
+  })
+}
+
+test "an empty survey, and each exit code" with scenarios {
+  with_tool(() => {
+    expect run_command("run", input: "sync").stdout == "all laptops sync by cable\nend of script\n"
+    expect run_command("run", input: "laptops a\nshow a\n\nsync a\n")
+      == CommandResult { exit_code: 1, stderr: "scans: line 4: expected `sync`\n" }
+    expect run_command("run x")
+      == CommandResult { exit_code: 2, stderr: "scans: \"x\": no such file or folder\n" }
+    expect run_command("run tomb --tolerance -1").exit_code == 2
+  })
+}

@@ -1,0 +1,113 @@
+// Plays a script's events on simulated laptops, and prints what happens.
+import ./geometry { Distance }
+import ./laptop { Laptop, Message }
+import ./layout { Layout }
+import ./radio { Contact, Laptops, Radio }
+import ./report { print_layout }
+import ./script { Event, Script }
+
+pub data Settings { tolerance: Distance, seed: Int, prints_messages: Bool }
+
+type Simulation { settings: Settings, radio: Radio, laptops: Laptops = Map() }
+
+pub fn run(script: Script, settings: Settings, print: fn(Str)) {
+  var simulation = Simulation(settings)
+  for event in script.events { simulation.play(event, print) }
+  print("end of script")
+  simulation.show_all(print)
+}
+
+fn Simulation.new(settings: Settings) -> Simulation {
+  Simulation { settings, radio: Radio(settings.seed) }
+}
+
+fn Simulation.play(edit self, event: Event, print: fn(Str)) {
+  match event {
+    :join(name) => @laptops[name] = Laptop(name)
+    :link(name, measurement) => {
+      id = @laptops[name].record(measurement)
+      print("{name} records {id}, from {measurement.from} to {measurement.to}")
+    }
+    :retract(name, link) => {
+      _ = @laptops[name].retract(link) catch _ {
+        return print("{name} can't retract {link}: it has no such link")
+      }
+
+      print("{name} retracts {link}")
+    }
+    :meet(contact) => @meet(contact, print)
+    :faults(faults) => @radio.faults = faults
+    :sync => {
+      @sync()
+      print("all laptops sync by cable")
+    }
+    :show(name) => print_layout([name], @layout(name), @settings.tolerance, print)
+  }
+}
+
+fn Simulation.meet(edit self, contact: Contact, print: fn(Str)) {
+  before = [contact.first, contact.second].map(name => (name, @entry_count(name)))
+  prints_messages = @settings.prints_messages
+  var sent = 0, lost = 0
+  @radio.connect(edit @laptops, contact, transmission => {
+    sent += 1
+    if transmission.fate is :lost { lost += 1 }
+    if prints_messages {
+      radio.Transmission { number, sender, message, fate } = transmission
+      print("  {number}. {sender} sends {describe(message)}: {fate.name}")
+    }
+  })
+
+  outcomes = before.map(((name, had)) => {
+    verb = if contact.crashing.has(name) { "crashes and keeps" } else { "gains" }
+    "{name} {verb} {@entry_count(name) - had}"
+  })
+
+  print("{contact.first} meets {contact.second}: {sent} sent, {lost} lost, {outcomes.join(", ")}")
+}
+
+fn describe(message: Message) -> Text {
+  match message {
+    :summary(_) => "its summary"
+    :up_to_date => "\"up to date\""
+    :entry(entry) => match entry.content {
+      :link(_) => "link {entry.id}"
+      :retraction(link) => "retraction of {link}"
+    }
+  }
+}
+
+// The first laptop collects every entry on its first round, and hands them out on its second.
+fn Simulation.sync(edit self) {
+  names = @laptops.keys()
+  first = names.first() else return
+  var cable = Radio(@settings.seed)  // A new Radio has no faults.
+  for _ in 0..2 {
+    for second in names[1..] {
+      cable.connect(edit @laptops, Contact { first, second }, _ => {})
+    }
+  }
+}
+
+// Each laptop works out its own layout, and those that get the same one are shown together.
+fn Simulation.show_all(self, print: fn(Str)) {
+  var views = List<(Layout, List<Text>)>()
+  for name, _ in @laptops {
+    own = @layout(name)
+    if views.find_where(view => view.0 == own) is some(at) {
+      views[at].1.push(name)
+    } else {
+      views.push((own, [name]))
+    }
+  }
+
+  for (shared_layout, owners) in views {
+    print_layout(owners, shared_layout, @settings.tolerance, print)
+  }
+}
+
+fn Simulation.layout(self, name: Str) -> Layout {
+  Layout.of(@laptops[name].journal, @settings.tolerance)
+}
+
+fn Simulation.entry_count(self, name: Str) -> Int { @laptops[name].journal.entries.size }
