@@ -61,6 +61,15 @@ pub fn Pose.backward(self, offset: Offset) -> Pose {
   Pose { x: @x - x, y: @y - y, z: @z - offset.z, turns }
 }
 
+// What a perfect measurement from here would say. The other pose has to be near enough for an
+// Offset.
+pub fn Pose.offset_to(self, other: Pose) -> Offset {
+  claim fits_exactly(self, result, other)
+
+  (x, y) = rotated(other.x - @x, other.y - @y, (4 - @turns) % 4)
+  Offset { x: i32(x), y: i32(y), z: i32(other.z - @z), turns: (other.turns - @turns).floor_mod(4) }
+}
+
 // How far apart two poses are, or none if they agree to within the tolerance.
 pub fn miss_beyond(a: Pose, b: Pose, tolerance: Distance) -> Miss? {
   claim (result is none) == are_within(a, b, tolerance)

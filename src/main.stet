@@ -1,16 +1,17 @@
-// scans run [SCRIPT]
-//
-// Plays a survey's script on simulated laptops, and prints where each of them places the scans.
+// `scans run` plays a survey's script on simulated laptops, and prints where each of them places
+// the scans. `scans invent` writes a random script.
 import cli
 import io
 import system
 import ./geometry { Distance }
+import ./invent { Plan, write_script }
 import ./script { BadLine, Script }
 import ./simulation { Settings }
 
 // Simulates survey laptops that merge their links between scans.
 type Command =
-  | run(Run)  // play a script, from a file or standard input
+  | run(Run)      // play a script, from a file or standard input
+  | invent(Plan)  // write the script of a random survey
 
 data Run {
   script: cli.File?,
@@ -45,5 +46,9 @@ fn main() -> u8 {
   command = cli.read<Command>("scans") catch e { return cli.report(e) }
   match command {
     :run(options) => run(options)
+    :invent(plan) => {
+      write_script(plan, line => Console.print(line))
+      0
+    }
   }
 }

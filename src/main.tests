@@ -78,6 +78,15 @@ test "a retraction overtakes its link, and laptops that differ are shown apart" 
   })
 }
 
+test "an invented script can be played" with scenarios {
+  with_tool(() => {
+    input = run_command("invent --laptops 2 --scans 5 --noise 0 --mistakes 0").stdout
+    expect run_command("run", input: input).stdout
+      .contains("== team1, team2: 6 scans in 1 group, 0 loops")
+    expect run_command("invent --laptops 0").exit_code == 2
+  })
+}
+
 test "an empty survey, and each exit code" with scenarios {
   with_tool(() => {
     expect run_command("run", input: "sync").stdout == "all laptops sync by cable\nend of script\n"
