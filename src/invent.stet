@@ -38,7 +38,7 @@ type Expedition {
 
 pub fn write_script(plan: Plan, print: fn(Str)) {
   var expedition = Expedition { plan, rng: random.new(plan.seed) }
-  print("laptops {List.filled_by(plan.laptops, laptop_name).join(" ")}")
+  for index in 0..plan.laptops { print("laptops {laptop_name(index)}") }
   print("faults loss 25 delay 10 repeat 10")
   for _ in 0..plan.scans {
     expedition.take_scan(print)
