@@ -24,3 +24,22 @@
 5. Once a laptop has saved a retraction, it never uses that link again, even if the link arrives later.
 6. No crash or lost message destroys what a laptop has recorded or saved, or gives two entries one id.
 7. Two laptops that finish a contact with nothing lost hold the same links and retractions.
+
+## Other rules that a user would notice
+- Of equally short chains, the one whose ids come first is trusted, reading from the origin. Ids are
+  ordered by author, and then by number.
+- Origins and trusted links are chosen afresh each time, so a new link can move a whole frame.
+- A scan whose links are all retracted is still shown, alone in its own frame.
+- Names are compared byte by byte, so `s10` comes before `s2`. A scan's name means the same scan on
+  every laptop. A name is one word, with no `#` or control character.
+- A link joins two different scans, and each of its lengths fits in 32 bits (about 2,147 km).
+- A miss is shown rounded up to a whole millimeter. One of exactly the tolerance isn't reported.
+- A retraction can't be undone, but the measurement can be recorded again as a new link.
+- A laptop refuses to retract a link that it doesn't have. The run says so and carries on, since that
+  can depend on which messages were lost. Retracting a link twice is harmless.
+- Retractions are sent before links, and the two laptops in a contact take turns.
+- A laptop saves its own entries at once, and those that it receives whenever the radio is quiet or
+  the contact ends. So a crash only loses something in a contact that's cut short.
+- A laptop that crashes is running again by the script's next line.
+- A laptop stops asking after five summaries in a row go unanswered, so on a poor radio even a contact
+  with no time limit can leave entries behind.
