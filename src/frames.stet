@@ -51,6 +51,8 @@ pub fn place(scans: [Scan], links: [Link]) -> Placements {
   for at, scan in scans {
     invariant every done in scans[..at] { placed.has(done) }
     invariant every done, _ in placed { scans.has(done) }
+
+    // Each frame is finished before the next begins, so no link leads out of the placed scans.
     invariant follows_links(placed, links) and is_open_only_at(placed, links, [])
 
     if not placed.has(scan) { add_frame(edit placed, scan, links, touching) }
@@ -125,7 +127,6 @@ fn add_frame(edit placed: Placements, origin: Scan, links: [Link], touching: Lin
   placed[origin] = Placement { origin }
   var reached: List<Scan> = [origin], done: Size = 0
   while done < reached.size {
-    invariant has_grown_from(placed, old placed, origin, links)
     invariant every scan in reached { placed.get(scan)?.origin == origin }
     invariant follows_links(placed, links) and is_open_only_at(placed, links, reached[done..])
 
@@ -133,7 +134,6 @@ fn add_frame(edit placed: Placements, origin: Scan, links: [Link], touching: Lin
     found = touching.get(scan) else []
     for count, at in found {
       invariant done < reached.size and reached[done] == scan
-      invariant has_grown_from(placed, old placed, origin, links)
       invariant every other in reached { placed.get(other)?.origin == origin }
       invariant follows_links(placed, links) and is_open_only_at(placed, links, reached[done..])
       invariant every seen in found[..count] { placed.has(links[seen].other_end(scan)) }

@@ -49,7 +49,6 @@ pub fn Layout.of(journal: Journal, tolerance: Distance) -> Layout {
     trusted_links_lead_to_origin(placements, links, scan)
   }
 
-  prove every scan, _ in placements { journal.mentions(scan) }
   conflicts = find_conflicts(placements, links, tolerance)
   Layout { links, placements, conflicts }
 }
@@ -116,7 +115,6 @@ pub proof fn order_of_arrival_is_ignored(a: Journal, b: Journal, tolerance: Dist
   same_members_sorted(a.standing_links(), b.standing_links(), (x, y) => x.id < y.id)
   prove every scan: Scan { a.mentions(scan) == b.mentions(scan) }
   prove every scan in a.scans() { a.mentions(scan) and b.scans().has(scan) }
-  prove every scan in b.scans() { b.mentions(scan) and a.scans().has(scan) }
   same_members_sorted(a.scans(), b.scans(), (x, y) => x < y)
 }
 

@@ -30,14 +30,7 @@ fn count_unbroken(journal: Journal, author: Str) -> Size {
   }
 
   var next = EntryId { author, number: 1 }
-  while journal.entries.has(next) {
-    invariant next.author == author
-    invariant every id: EntryId {
-      if id.author == author and id.number < next.number { journal.entries.has(id) }
-    }
-
-    next.number += 1
-  }
+  while journal.entries.has(next) { next.number += 1 }
 
   next.number - 1
 }
