@@ -68,7 +68,7 @@ These hold for every call that returns.
 - Laptops with the same links and retractions, and the same tolerance, compute the same positions and
   report the same links, whatever order those arrived in.
 - A remaining link is reported if, and only if, it misses the positions by more than the tolerance or
-  by a turn.
+  by a turn. Its miss is the true distance, rounded up, and the fewest quarter turns.
 - Every scan in a frame has a chain of remaining links to that frame's origin, and no remaining link
   joins two frames. Every scan is listed in its own frame, and in no other.
 - Each scan sits exactly where its trusted link says.
@@ -80,8 +80,8 @@ These hold for every call that returns.
 ## What's only tested
 
 - That contacts end, and that laptops come to hold the same entries despite faults.
-- That the trusted chains are the shortest, the path and the size of the miss that are shown for a
-  loop, and all of the printed text.
+- That the trusted chains are the shortest, the path that is shown for a loop, and all of the
+  printed text.
 - Reading scripts, the simulated radio, and `invent`.
 
 Overflow is checked at run time. The disk is simulated in memory, and a save is taken to be all or

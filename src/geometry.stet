@@ -31,6 +31,18 @@ pub spec fn are_within(a: Pose, b: Pose, tolerance: Int) -> Bool {
   a.turns == b.turns and squared_distance(a, b) <= tolerance * tolerance
 }
 
+// Whether `miss` says how far apart two poses are: the distance rounded up to a whole millimeter,
+// and the fewest quarter turns, in either direction, that take one to the other.
+pub spec fn is_miss_between(miss: Miss, a: Pose, b: Pose) -> Bool {
+  is_root_rounded_up(miss.distance, squared_distance(a, b))
+    and miss.turns <= 2
+    and ((a.turns + miss.turns) % 4 == b.turns or (b.turns + miss.turns) % 4 == a.turns)
+}
+
+spec fn is_root_rounded_up(root: Int, squared: Int) -> Bool {
+  squared <= root * root and (root == 0 or (root - 1) * (root - 1) < squared)
+}
+
 spec fn squared_distance(a: Pose, b: Pose) -> Int {
   (a.x - b.x) * (a.x - b.x) + (a.y - b.y) * (a.y - b.y) + (a.z - b.z) * (a.z - b.z)
 }
@@ -73,6 +85,10 @@ pub fn Pose.offset_to(self, other: Pose) -> Offset {
 // How far apart two poses are, or none if they agree to within the tolerance.
 pub fn miss_beyond(a: Pose, b: Pose, tolerance: Distance) -> Miss? {
   claim (result is none) == are_within(a, b, tolerance)
+  claim if result is some(miss) { is_miss_between(miss, a, b) }
+
+  // Nobody is shown a miss that looks as if it were allowed.
+  claim if result is some(miss) { miss.distance > tolerance or miss.turns > 0 }
 
   squared = square(a.x - b.x) + square(a.y - b.y) + square(a.z - b.z)
   turns = (a.turns - b.turns).abs()
@@ -85,9 +101,13 @@ fn square(n: Int) -> i128 { i128(n) * n }
 // Rounding up keeps a miss of 10.05 mm from being shown as equal to a tolerance of 10 mm.
 fn root_rounded_up(squared: i128) -> Distance {
   require squared <= square(Int.max_value())
+  claim is_root_rounded_up(result, squared)
 
   var low = 0, high = Int.max_value()
   while low < high {
+    invariant 0 <= low <= high and squared <= high * high
+    invariant low == 0 or (low - 1) * (low - 1) < squared
+
     middle = low + (high - low) / 2
     if square(middle) < squared { low = middle + 1 } else { high = middle }
   }

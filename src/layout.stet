@@ -1,7 +1,7 @@
 // What a laptop makes of its journal: where each scan is, and which loops disagree. It's worked out
 // afresh from the whole journal, so it keeps no trace of how the entries arrived.
 import ./frames { Placements, follows_links, has_chain, share_frame }
-import ./geometry { Distance, Miss, are_within }
+import ./geometry { Distance, Miss, are_within, is_miss_between }
 import ./journal { Journal, Link, Scan }
 
 // An unused link, and how far it puts its `to` scan from where that scan was placed.
@@ -13,6 +13,13 @@ pub spec fn agrees(placed: Placements, link: Link, tolerance: Distance) -> Bool 
   placed.get(link.from) is some(from)
     and placed.get(link.to) is some(to)
     and are_within(from.pose.forward(link.offset), to.pose, tolerance)
+}
+
+// Whether the conflict's miss is the gap between where its link puts a scan and where that scan is.
+pub spec fn has_true_miss(placed: Placements, conflict: Conflict) -> Bool {
+  placed.get(conflict.link.from) is some(from)
+    and placed.get(conflict.link.to) is some(to)
+    and is_miss_between(conflict.miss, from.pose.forward(conflict.link.offset), to.pose)
 }
 
 pub fn Layout.of(journal: Journal, tolerance: Distance) -> Layout {
@@ -41,6 +48,8 @@ pub fn Layout.of(journal: Journal, tolerance: Distance) -> Layout {
     result.links.has(conflict.link) and not agrees(result.placements, conflict.link, tolerance)
   }
 
+  claim every conflict in result.conflicts { has_true_miss(result.placements, conflict) }
+
   links = journal.standing_links()
   placements = frames.place(journal.scans(), links)
   prove every scan, placement in placements {
@@ -62,6 +71,8 @@ fn find_conflicts(placed: Placements, links: [Link], tolerance: Distance) -> Lis
   claim every conflict in result {
     links.has(conflict.link) and not agrees(placed, conflict.link, tolerance)
   }
+
+  claim every conflict in result { has_true_miss(placed, conflict) }
 
   links.filter_map(link => {
     measured = placed[link.from].pose.forward(link.offset)
