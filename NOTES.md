@@ -4,6 +4,9 @@
 - **Which links are trusted?** The spec only asks that all laptops choose the same ones. Each link
   adds error, so a scan is placed by the shortest chain from its frame's origin. A wrong link can
   therefore be trusted. So a report names the whole loop, and people decide what to retract.
+- **Do "the same links" include retracted ones?** They're taken not to. A laptop that never received
+  a retracted link places every scan as the others do, but doesn't list a scan that only that link
+  names. The others show that scan alone in its own frame, so the two are printed apart.
 - **Which way can a scan turn?** Scanners are taken to be level, so quarter turns are about the
   vertical axis alone.
 - **What does the tolerance measure?** The straight-line distance by which a loop fails to close,
@@ -14,8 +17,8 @@
   come back under a new name, or it would use its entries' ids again.
 
 ## Rules that must always hold
-1. Laptops with the same links and retractions show exactly the same positions, whatever order those
-   arrived in.
+1. Laptops with the same remaining links show exactly the same positions, whatever order those
+   arrived in, and whichever retractions removed the others.
 2. Every link that isn't used to place a scan is checked against the positions, and is reported if,
    and only if, it misses by more than the tolerance.
 3. Scans with no remaining chain of links between them are never shown in one frame, and scans with

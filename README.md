@@ -65,10 +65,12 @@ A `#` starts a comment.
 
 These hold for every call that returns.
 
-- Laptops with the same links and retractions, and the same tolerance, compute the same positions and
-  report the same links, whatever order those arrived in.
-- A remaining link is reported if, and only if, it misses the positions by more than the tolerance or
-  by a turn. Its miss is the true distance, rounded up, and the fewest quarter turns.
+- Laptops with the same remaining links, and the same tolerance, compute the same positions and report
+  the same links with the same misses. It doesn't matter what order the entries arrived in, who
+  retracted a link, or whether a retracted link ever arrived. A scan that only one of them has heard
+  of is alone in its own frame.
+- A remaining link is reported, once, if and only if it misses the positions by more than the tolerance
+  or by a turn. Its miss is the true distance, rounded up, and the fewest quarter turns.
 - Every scan in a frame has a chain of remaining links to that frame's origin, and no remaining link
   joins two frames. Every scan is listed in its own frame, and in no other.
 - Each scan sits exactly where its trusted link says.

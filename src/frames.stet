@@ -39,18 +39,62 @@ pub spec fn follows_links(placed: Placements, links: [Link]) -> Bool {
   }
 }
 
-// Each scan that's still unplaced at its turn becomes the origin of a new frame.
+// Every scan that both have is placed alike, and any that just one has is alone in its own frame.
+pub spec fn differ_only_in_lone_scans(a: Placements, b: Placements) -> Bool {
+  every scan: Scan {
+    (a.get(scan) else Placement { origin: scan }) == (b.get(scan) else Placement { origin: scan })
+  }
+}
+
+// Scans that no link touches are placed last, so that they can't affect the others. A laptop only
+// knows of such a scan if it received a link that has since been retracted.
 pub fn place(scans: [Scan], links: [Link]) -> Placements {
   proved require every link in links { scans.has(link.from) and scans.has(link.to) }
   claim every scan: Scan { result.has(scan) == scans.has(scan) }
   claim every link in links { share_frame(result, link.from, link.to) }
   claim follows_links(result, links)
+  claim place_linked(links) returns _ and differ_only_in_lone_scans(result, place_linked(links))
 
-  touching = links_by_scan(links)
-  var placed = Placements()
+  var placed = place_linked(links)
+  spec linked = placed
   for at, scan in scans {
     invariant every done in scans[..at] { placed.has(done) }
     invariant every done, _ in placed { scans.has(done) }
+    invariant every done, placement in linked { placed.get(done) == placement }
+    invariant every done, placement in placed {
+      linked.has(done) or placement == Placement { origin: done }
+    }
+
+    if not placed.has(scan) { placed[scan] = Placement { origin: scan } }
+  }
+
+  placed
+}
+
+// Each scan that's still unplaced at its turn becomes the origin of a new frame.
+fn place_linked(links: [Link]) -> Placements {
+  claim every scan, _ in result {
+    any link in links { link.touches(scan) }
+  }
+
+  claim every link in links { share_frame(result, link.from, link.to) }
+  claim follows_links(result, links)
+
+  touching = links_by_scan(links)
+  scans = touching.keys().sorted()
+  prove every scan in scans {
+    any link in links { link.touches(scan) }
+  } by {
+    prove touching.has(scan)
+    prove links[touching[scan][0]].touches(scan)
+  }
+
+  var placed = Placements()
+  for at, scan in scans {
+    invariant every done in scans[..at] { placed.has(done) }
+    invariant every done, _ in placed {
+      any link in links { link.touches(done) }
+    }
 
     // Each frame is finished before the next begins, so no link leads out of the placed scans.
     invariant follows_links(placed, links) and is_open_only_at(placed, links, [])
@@ -66,7 +110,7 @@ type LinkIndex = Map<Scan, List<Size>>
 
 spec fn is_index_of(touching: LinkIndex, links: [Link]) -> Bool {
   (every scan, found in touching {
-    every at in found { at < links.size and links[at].touches(scan) }
+    found.size > 0 and every at in found { at < links.size and links[at].touches(scan) }
   })
     and every at, link in links {
       touching.get(link.from) is some(from)

@@ -39,6 +39,11 @@ pub spec fn is_miss_between(miss: Miss, a: Pose, b: Pose) -> Bool {
     and ((a.turns + miss.turns) % 4 == b.turns or (b.turns + miss.turns) % 4 == a.turns)
 }
 
+pub proof fn miss_is_unique(first: Miss, second: Miss, a: Pose, b: Pose) {
+  require is_miss_between(first, a, b) and is_miss_between(second, a, b)
+  claim first == second
+}
+
 spec fn is_root_rounded_up(root: Int, squared: Int) -> Bool {
   squared <= root * root and (root == 0 or (root - 1) * (root - 1) < squared)
 }

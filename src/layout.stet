@@ -1,6 +1,6 @@
 // What a laptop makes of its journal: where each scan is, and which loops disagree. It's worked out
 // afresh from the whole journal, so it keeps no trace of how the entries arrived.
-import ./frames { Placements, follows_links, has_chain, share_frame }
+import ./frames { Placements, differ_only_in_lone_scans, follows_links, has_chain, share_frame }
 import ./geometry { Distance, Miss, are_within, is_miss_between }
 import ./journal { Journal, Link, Scan }
 
@@ -48,6 +48,8 @@ pub fn Layout.of(journal: Journal, tolerance: Distance) -> Layout {
     result.links.has(conflict.link) and not agrees(result.placements, conflict.link, tolerance)
   }
 
+  // Each is reported once, with the true size of its miss.
+  claim result.conflicts.strictly_sorted((a, b) => a.link.id < b.link.id)
   claim every conflict in result.conflicts { has_true_miss(result.placements, conflict) }
 
   links = journal.standing_links()
@@ -73,11 +75,34 @@ fn find_conflicts(placed: Placements, links: [Link], tolerance: Distance) -> Lis
   }
 
   claim every conflict in result { has_true_miss(placed, conflict) }
+  claim if links.strictly_sorted((a, b) => a.id < b.id) {
+    result.strictly_sorted((a, b) => a.link.id < b.link.id)
+  }
 
-  links.filter_map(link => {
+  var conflicts = List<Conflict>()
+  for at, link in links {
+    invariant every done in links[..at] {
+      agrees(placed, done, tolerance) or any conflict in conflicts { conflict.link == done }
+    }
+
+    invariant every conflict in conflicts {
+      links[..at].has(conflict.link)
+        and not agrees(placed, conflict.link, tolerance)
+        and has_true_miss(placed, conflict)
+    }
+
+    invariant if links.strictly_sorted((a, b) => a.id < b.id) {
+      every j in 0..conflicts.size {
+        every i in 0..j { conflicts[i].link.id < conflicts[j].link.id }
+      }
+    }
+
     measured = placed[link.from].pose.forward(link.offset)
-    Conflict { link, miss: try geometry.miss_beyond(measured, placed[link.to].pose, tolerance) }
-  })
+    miss = geometry.miss_beyond(measured, placed[link.to].pose, tolerance) else continue
+    conflicts.push(Conflict { link, miss })
+  }
+
+  conflicts
 }
 
 // The scans of each frame, by its origin. Both are in order of their names.
@@ -127,6 +152,59 @@ pub proof fn order_of_arrival_is_ignored(a: Journal, b: Journal, tolerance: Dist
   prove every scan: Scan { a.mentions(scan) == b.mentions(scan) }
   prove every scan in a.scans() { a.mentions(scan) and b.scans().has(scan) }
   same_members_sorted(a.scans(), b.scans(), (x, y) => x < y)
+}
+
+// The journals needn't be equal. They may have different retractions of one link, and one may never
+// have had a link that the other has retracted.
+pub proof fn same_links_give_same_positions(a: Journal, b: Journal, tolerance: Distance) {
+  require every link: Link { a.is_standing(link) == b.is_standing(link) }
+  claim if Layout.of(a, tolerance) returns first and Layout.of(b, tolerance) returns second {
+    differ_only_in_lone_scans(first.placements, second.placements)
+  }
+
+  claim if Layout.of(a, tolerance) returns first and Layout.of(b, tolerance) returns second {
+    first.links == second.links and first.conflicts == second.conflicts
+  }
+
+  same_members_sorted(a.standing_links(), b.standing_links(), (x, y) => x.id < y.id)
+  if Layout.of(a, tolerance) returns first and Layout.of(b, tolerance) returns second {
+    prove differ_only_in_lone_scans(first.placements, second.placements)
+    same_conflicts(first.placements, second.placements, first.links, tolerance)
+  }
+}
+
+proof fn same_conflicts(a: Placements, b: Placements, links: [Link], tolerance: Distance) {
+  require differ_only_in_lone_scans(a, b) and links.strictly_sorted((x, y) => x.id < y.id)
+  require every link in links {
+    share_frame(a, link.from, link.to) and share_frame(b, link.from, link.to)
+  }
+
+  claim if find_conflicts(a, links, tolerance) returns first
+      and find_conflicts(b, links, tolerance) returns second {
+    first == second
+  }
+
+  prove every link in links { a[link.from] == b[link.from] and a[link.to] == b[link.to] }
+
+  if find_conflicts(a, links, tolerance) returns first
+      and find_conflicts(b, links, tolerance) returns second {
+    prove every x in first {
+      every y in second {
+        if x.link == y.link { x == y }
+      }
+    } by {
+      geometry.miss_is_unique(
+        x.miss,
+        y.miss,
+        a[x.link.from].pose.forward(x.link.offset),
+        a[x.link.to].pose,
+      )
+    }
+
+    prove every x in first { second.has(x) }
+    prove every y in second { first.has(y) }
+    same_members_sorted(first, second, (x, y) => x.link.id < y.link.id)
+  }
 }
 
 proof fn trusted_links_lead_to_origin(placed: Placements, links: [Link], scan: Scan) {

@@ -32,6 +32,28 @@ test "shuffled and repeated entries give the same layout" (moves: List<Move>, se
   expect Layout.of(journal_of(arrivals), 2) == Layout.of(journal_of(entries), 2)
 }
 
+test "it doesn't matter who retracted a link, or whether it ever arrived" (moves: List<Move>) {
+  entries = entries_of(moves)
+  full = Layout.of(journal_of(entries), 2)
+  by_another = entries.map(entry => if entry.content is :retraction(link) {
+    retraction_entry(
+      EntryId { author: "carla-for-{entry.id.author}", number: entry.id.number },
+      link,
+    )
+  } else {
+    entry
+  })
+
+  expect Layout.of(journal_of(by_another), 2) == full
+
+  standing = entries.filter(entry => full.links.any(link => link.id == entry.id))
+  sparse = Layout.of(journal_of(standing), 2)
+  expect sparse.conflicts == full.conflicts
+  for scan, placement in full.placements {
+    expect placement == (sparse.placements.get(scan) else frames.Placement { origin: scan })
+  }
+}
+
 test "a conflict's loop returns to its start by trusted links, and visits no scan twice" (
   moves: List<Move>,
 ) {
