@@ -73,7 +73,8 @@ These hold for every call that returns.
   or by a turn. Its miss is the true distance, rounded up, and the fewest quarter turns.
 - Every scan in a frame has a chain of remaining links to that frame's origin, and no remaining link
   joins two frames. Every scan is listed in its own frame, and in no other.
-- Each scan sits exactly where its trusted link says.
+- A frame's origin is its first scan by name, and sits at 0, 0, 0 with no turn. Each other scan sits
+  exactly where its trusted link says, and no chain from the origin is shorter than its trusted one.
 - Nothing that a laptop does, even crashing, changes or loses an entry that it has saved. Once it has
   saved a retraction, it never uses that link again.
 - A laptop saves each of its own entries under an id that it hasn't used before. It only sends entries
@@ -82,8 +83,8 @@ These hold for every call that returns.
 ## What's only tested
 
 - That contacts end, and that laptops come to hold the same entries despite faults.
-- That the trusted chains are the shortest, the path that is shown for a loop, and all of the
-  printed text.
+- Which of several equally short chains is trusted.
+- The path that is shown for a loop, and all of the printed text.
 - Reading scripts, the simulated radio, and `invent`.
 
 Overflow is checked at run time. The disk is simulated in memory, and a save is taken to be all or

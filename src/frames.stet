@@ -39,6 +39,23 @@ pub spec fn follows_links(placed: Placements, links: [Link]) -> Bool {
   }
 }
 
+// No link offers a scan a shorter way from the origin than the one that it was placed by.
+pub spec fn has_no_shortcuts(placed: Placements, links: [Link]) -> Bool {
+  every link in links {
+    if placed.get(link.from) is some(from) and placed.get(link.to) is some(to) {
+      from.depth <= to.depth + 1 and to.depth <= from.depth + 1
+    }
+  }
+}
+
+// Each frame's origin is the first of its scans by name.
+pub spec fn origins_come_first(placed: Placements) -> Bool {
+  every scan, placement in placed {
+    placement.origin <= scan
+      and placed.get(placement.origin) == Placement { origin: placement.origin }
+  }
+}
+
 // Every scan that both have is placed alike, and any that just one has is alone in its own frame.
 pub spec fn differ_only_in_lone_scans(a: Placements, b: Placements) -> Bool {
   every scan: Scan {
@@ -53,6 +70,7 @@ pub fn place(scans: [Scan], links: [Link]) -> Placements {
   claim every scan: Scan { result.has(scan) == scans.has(scan) }
   claim every link in links { share_frame(result, link.from, link.to) }
   claim follows_links(result, links)
+  claim has_no_shortcuts(result, links) and origins_come_first(result)
   claim place_linked(links) returns _ and differ_only_in_lone_scans(result, place_linked(links))
 
   var placed = place_linked(links)
@@ -79,6 +97,7 @@ fn place_linked(links: [Link]) -> Placements {
 
   claim every link in links { share_frame(result, link.from, link.to) }
   claim follows_links(result, links)
+  claim has_no_shortcuts(result, links) and origins_come_first(result)
 
   touching = links_by_scan(links)
   scans = touching.keys().sorted()
@@ -89,6 +108,7 @@ fn place_linked(links: [Link]) -> Placements {
     prove links[touching[scan][0]].touches(scan)
   }
 
+  prove every link in links { scans.has(link.from) and scans.has(link.to) }
   var placed = Placements()
   for at, scan in scans {
     invariant every done in scans[..at] { placed.has(done) }
@@ -96,10 +116,20 @@ fn place_linked(links: [Link]) -> Placements {
       any link in links { link.touches(done) }
     }
 
+    invariant has_no_shortcuts(placed, links) and origins_come_first(placed)
+
     // Each frame is finished before the next begins, so no link leads out of the placed scans.
     invariant follows_links(placed, links) and is_open_only_at(placed, links, [])
 
-    if not placed.has(scan) { add_frame(edit placed, scan, links, touching) }
+    if not placed.has(scan) {
+      prove every other in scans { placed.has(other) or scan <= other }
+      spec before = placed
+      add_frame(edit placed, scan, links, touching)
+      prove every other, _ in placed { before.has(other) or scans.has(other) }
+      prove every other, placement in placed {
+        before.has(other) or (placement.origin == scan and scan <= other)
+      }
+    }
   }
 
   placed
@@ -147,32 +177,51 @@ spec fn is_open_only_at(placed: Placements, links: [Link], open: [Scan]) -> Bool
   }
 }
 
-// No scan has been dropped, and the new ones are the origin and some that the links touch.
+// No scan has been dropped or moved. The new ones are in the origin's frame, and are that origin
+// and some that the links touch.
 spec fn has_grown_from(
   placed: Placements,
   before: Placements,
   origin: Scan,
   links: [Link],
 ) -> Bool {
-  placed.has(origin)
-    and (every scan, _ in before { placed.has(scan) })
-    and every scan, _ in placed {
-      before.has(scan) or scan == origin or any link in links { link.touches(scan) }
+  placed.get(origin) == Placement { origin }
+    and (every scan, placement in before { placed.get(scan) == placement })
+    and every scan, placement in placed {
+      before.has(scan)
+        or (placement.origin == origin
+          and (scan == origin or any link in links { link.touches(scan) }))
     }
+}
+
+// The scans from `reached[from]` on are in order of their depth, which grows by one at most.
+spec fn is_queue(placed: Placements, reached: [Scan], from: Int) -> Bool {
+  every j in 0..reached.size {
+    every i in 0..=j {
+      placed.get(reached[i]) is some(earlier)
+        and placed.get(reached[j]) is some(later)
+        and earlier.depth <= later.depth
+        and (i < from or later.depth <= earlier.depth + 1)
+    }
+  }
 }
 
 // Searches breadth first, so that each scan is placed by a shortest chain.
 fn add_frame(edit placed: Placements, origin: Scan, links: [Link], touching: LinkIndex) {
   proved require is_index_of(touching, links) and not placed.has(origin)
   proved require follows_links(placed, links) and is_open_only_at(placed, links, [])
+  proved require has_no_shortcuts(placed, links)
   claim follows_links(placed, links) and is_open_only_at(placed, links, [])
   claim has_grown_from(placed, old placed, origin, links)
+  claim has_no_shortcuts(placed, links)
 
   placed[origin] = Placement { origin }
   var reached: List<Scan> = [origin], done: Size = 0
   while done < reached.size {
     invariant every scan in reached { placed.get(scan)?.origin == origin }
     invariant follows_links(placed, links) and is_open_only_at(placed, links, reached[done..])
+    invariant has_grown_from(placed, old placed, origin, links)
+    invariant has_no_shortcuts(placed, links) and is_queue(placed, reached, done)
 
     scan = reached[done]
     found = touching.get(scan) else []
@@ -180,6 +229,8 @@ fn add_frame(edit placed: Placements, origin: Scan, links: [Link], touching: Lin
       invariant done < reached.size and reached[done] == scan
       invariant every other in reached { placed.get(other)?.origin == origin }
       invariant follows_links(placed, links) and is_open_only_at(placed, links, reached[done..])
+      invariant has_grown_from(placed, old placed, origin, links)
+      invariant has_no_shortcuts(placed, links) and is_queue(placed, reached, done)
       invariant every seen in found[..count] { placed.has(links[seen].other_end(scan)) }
 
       neighbor = links[at].other_end(scan)

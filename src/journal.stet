@@ -24,6 +24,10 @@ pub data Link { id: EntryId, from: Scan, to: Scan, offset: Offset }
 pub spec fn Link.touches(self, scan: Scan) -> Bool { @from == scan or @to == scan }
 
 pub fn Link.other_end(self, scan: Scan) -> Scan {
+  claim if @touches(scan) {
+    (scan == @from and result == @to) or (scan == @to and result == @from)
+  }
+
   if scan == @from { @to } else { @from }
 }
 

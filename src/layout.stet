@@ -1,6 +1,9 @@
 // What a laptop makes of its journal: where each scan is, and which loops disagree. It's worked out
 // afresh from the whole journal, so it keeps no trace of how the entries arrived.
-import ./frames { Placements, differ_only_in_lone_scans, follows_links, has_chain, share_frame }
+import ./frames {
+  Placements, differ_only_in_lone_scans, follows_links, has_chain, has_no_shortcuts,
+  origins_come_first, share_frame,
+}
 import ./geometry { Distance, Miss, are_within, is_miss_between }
 import ./journal { Journal, Link, Scan }
 
@@ -38,6 +41,15 @@ pub fn Layout.of(journal: Journal, tolerance: Distance) -> Layout {
 
   claim every link in result.links { share_frame(result.placements, link.from, link.to) }
 
+  // A frame's origin is its first scan by name, and no chain from there is shorter than the trusted
+  // one.
+  claim origins_come_first(result.placements)
+  claim every scan, placement in result.placements {
+    every length in 0..placement.depth {
+      not has_chain(result.links, placement.origin, scan, length)
+    }
+  }
+
   // A link is reported if, and only if, it misses by more than the tolerance.
   claim every link in result.links {
     agrees(result.placements, link, tolerance)
@@ -58,6 +70,12 @@ pub fn Layout.of(journal: Journal, tolerance: Distance) -> Layout {
     has_chain(links, placement.origin, scan, placement.depth)
   } by {
     trusted_links_lead_to_origin(placements, links, scan)
+  }
+
+  prove every scan, placement in placements {
+    every length in 0..placement.depth { not has_chain(links, placement.origin, scan, length) }
+  } by {
+    no_chain_is_shorter(placements, links, scan, length)
   }
 
   conflicts = find_conflicts(placements, links, tolerance)
@@ -214,5 +232,24 @@ proof fn trusted_links_lead_to_origin(placed: Placements, links: [Link], scan: S
 
   if placed[scan].via is some(link) {
     trusted_links_lead_to_origin(placed, links, link.other_end(scan))
+  }
+}
+
+proof fn no_chain_is_shorter(placed: Placements, links: [Link], scan: Scan, length: Int) {
+  require follows_links(placed, links) and has_no_shortcuts(placed, links)
+  require every link in links { share_frame(placed, link.from, link.to) }
+  require origins_come_first(placed)
+  require placed.has(scan) and 0 <= length < placed[scan].depth
+  claim not has_chain(links, placed[scan].origin, scan, length)
+  decreases length
+
+  if length > 0 {
+    prove every link in links {
+      if link.touches(scan) {
+        not has_chain(links, placed[scan].origin, link.other_end(scan), length - 1)
+      }
+    } by {
+      no_chain_is_shorter(placed, links, link.other_end(scan), length - 1)
+    }
   }
 }
