@@ -78,7 +78,11 @@ These hold for every call that returns.
 - Nothing that a laptop does, even crashing, changes or loses an entry that it has saved. Once it has
   saved a retraction, it never uses that link again.
 - A laptop saves each of its own entries under an id that it hasn't used before. It only sends entries
-  that it has saved, and answers a peer's summary with all of those that the peer lacks.
+  that it has saved, and answers a peer's summary with all of those that the peer lacks. Its own
+  summary says exactly what it has saved.
+- A laptop keeps each entry that it receives from another author. Unless it crashes first, it saves
+  that entry as it was sent, when the radio is next quiet or the contact ends. It saves nothing else
+  but what it records.
 
 ## What's only tested
 

@@ -32,12 +32,31 @@ pub type Laptop {
   claim every id, _ in @journal.entries { id.author != @name or id.number <= @authored }
   claim every entry in @unsaved { entry.id.author != @name }
 
+// Whether it has the entry, on its disk or in memory.
+pub spec fn Laptop.holds(self, entry: Entry) -> Bool {
+  @journal.entries.get(entry.id) == entry.content or @unsaved.has(entry)
+}
+
+// Whether it has saved all that `earlier` had received, as it was sent, and nothing else. If two
+// entries had one id, just one of them is saved.
+pub spec fn Laptop.has_saved(self, earlier: Laptop) -> Bool {
+  @unsaved.is_empty()
+    and (every entry in earlier.unsaved { @journal.entries.has(entry.id) })
+    and every id, content in @journal.entries { earlier.holds(Entry { id, content }) }
+}
+
+// Whether its journal has gained nothing since `earlier` but the entry with this id.
+spec fn Laptop.has_only_added(self, earlier: Laptop, added: EntryId) -> Bool {
+  @unsaved == earlier.unsaved
+    and every id, _ in @journal.entries { id == added or earlier.journal.entries.has(id) }
+}
+
 pub fn Laptop.new(name: Str) -> Laptop { Laptop { name, journal: Journal.new() } }
 
 pub fn Laptop.record(edit self, measurement: Measurement) -> EntryId {
   // The link is saved under an id that this laptop hasn't used, and that no other name can use.
   claim result.author == @name and not (old @journal).entries.has(result)
-  claim @journal.entries.get(result) == :link(measurement)
+  claim @journal.entries.get(result) == :link(measurement) and @has_only_added(old self, result)
 
   @append(:link(measurement))
 }
@@ -49,7 +68,10 @@ pub fn Laptop.retract(edit self, link: EntryId) -> EntryId {
     result.author == @name and not (old @journal).entries.has(result)
   }
 
-  claim if succeeds { @journal.entries.get(result) == :retraction(link) }
+  claim if succeeds {
+    @journal.entries.get(result) == :retraction(link) and @has_only_added(old self, result)
+  }
+
   claim if fails { identical(self, old self) }
 
   if @journal.entries.get(link) is not some(:link(_)) { fail UnknownLink {} }
@@ -63,10 +85,24 @@ fn Laptop.append(edit self, content: Content) -> EntryId {
   id
 }
 
-pub fn Laptop.begin_contact(edit self) { @tries_left = max_tries }
+pub spec fn Laptop.is_asking(self) -> Bool { @tries_left > 0 }
+
+pub fn Laptop.begin_contact(edit self) {
+  claim @is_asking() and identical(@journal, old @journal) and @unsaved == old @unsaved
+
+  @tries_left = max_tries
+}
 
 // While the radio is quiet, it saves what has come, and asks for more unless it has finished.
 pub fn Laptop.on_quiet(edit self) -> Message? {
+  claim @has_saved(old self)
+
+  // It asks for exactly what it lacks.
+  claim (result is not none) == (old self).is_asking()
+  claim if result is some(message) {
+    message is :summary(own) and every id: EntryId { own.covers(id) == @journal.entries.has(id) }
+  }
+
   @save()
   if @tries_left == 0 { return none }
   @tries_left -= 1
@@ -75,9 +111,19 @@ pub fn Laptop.on_quiet(edit self) -> Message? {
 
 // Returns the replies.
 pub fn Laptop.receive(edit self, message: Message) -> List<Message> {
+  // It keeps each entry that another laptop recorded, just as it was sent, until the next save.
+  claim identical(@journal, old @journal)
+  claim @unsaved
+    == if message is :entry(entry) and entry.id.author != @name {
+      old @unsaved + [entry]
+    } else {
+      old @unsaved
+    }
+
   // It only sends entries that it has saved, and it answers a summary with all that are missing.
   claim every reply in result {
-    if reply is :entry(entry) { @journal.entries.get(entry.id) == entry.content }
+    reply is :up_to_date
+      or (reply is :entry(entry) and @journal.entries.get(entry.id) == entry.content)
   }
 
   claim if message is :summary(theirs) {
@@ -107,8 +153,7 @@ pub fn Laptop.receive(edit self, message: Message) -> List<Message> {
 }
 
 pub fn Laptop.end_contact(edit self) {
-  // Everything that it received is now saved.
-  claim every entry in old @unsaved { @journal.entries.has(entry.id) }
+  claim @has_saved(old self)
 
   @save()
   @tries_left = 0
@@ -116,11 +161,26 @@ pub fn Laptop.end_contact(edit self) {
 
 // It starts again from what's on its disk.
 pub fn Laptop.crash(edit self) {
+  claim identical(@journal, old @journal) and @unsaved.is_empty()
+
   @unsaved.clear()
   @tries_left = 0
 }
 
 fn Laptop.save(edit self) {
+  claim @has_saved(old self) and @tries_left == old @tries_left
+
   for entry in @unsaved { @journal.add(entry) }
   @unsaved.clear()
+}
+
+// An entry that a laptop receives and then saves is in its journal with the content that was sent,
+// unless it already held another with that id.
+pub proof fn saved_as_sent(earlier: Laptop, later: Laptop, sent: Entry) {
+  require earlier.unsaved.has(sent) and later.has_saved(earlier)
+  require every other: Entry {
+    if earlier.holds(other) and other.id == sent.id { other == sent }
+  }
+
+  claim later.journal.entries.get(sent.id) == sent.content
 }
