@@ -28,12 +28,12 @@ pub type Radio { pub faults: Faults = Faults {}, rng: random.Rng }
 
 pub fn Radio.new(seed: Int) -> Radio { Radio { rng: random.new(seed) } }
 
-// The messages that one laptop has yet to send, and those that it has sent that are running late.
-type Station { name: Text, outbox: Deque<Message> = Deque(), late: List<Message> = [] }
+// How many messages were sent in a contact, and how many of those were lost.
+pub data Tally { sent: Size = 0, lost: Size = 0 }
 
-fn Station.hear(edit self, edit laptops: Laptops, message: Message) {
-  for reply in laptops[@name].receive(message) { @outbox.push_back(reply) }
-}
+// A laptop in a contact, with the messages that it has yet to send, and those that it has sent that
+// are running late.
+type Station { laptop: Laptop, outbox: Deque<Message> = Deque(), late: List<Message> = [] }
 
 // Runs a whole contact, and calls `observe` as each message is sent.
 pub fn Radio.connect(
@@ -41,56 +41,102 @@ pub fn Radio.connect(
   edit laptops: Laptops,
   contact: Contact,
   observe: fn(Transmission),
-) {
-  var sender = Station { name: contact.first }, receiver = Station { name: contact.second }
-  for name in [contact.first, contact.second] { laptops[name].begin_contact() }
-
-  var sent: Size = 0
-  while contact.length != sent {
-    message = @next_message(edit laptops, edit sender, edit receiver) else break
-    sent += 1
-    fate: Fate = if contact.lost.has(sent) { :lost } else { @draw_fate() }
-    observe(Transmission { number: sent, sender: sender.name, message, fate })
-    if fate is :delivered | :repeated { receiver.hear(edit laptops, message) }
-    if fate is :delayed | :repeated { sender.late.push(message) }
-    swap(edit sender, edit receiver)
-  }
-
-  for name in [contact.first, contact.second] {
-    if contact.crashing.has(name) { laptops[name].crash() } else { laptops[name].end_contact() }
-  }
+) -> Tally {
+  var first = take_out(edit laptops, contact.first), second = take_out(edit laptops, contact.second)
+  tally = @exchange(edit first, edit second, contact, observe)
+  put_back(edit laptops, first.laptop, contact)
+  put_back(edit laptops, second.laptop, contact)
+  tally
 }
 
-// Swaps the two stations if only the receiver has something to send. Returns none if neither has.
-fn Radio.next_message(
+// A blank laptop keeps its place in the order until it's put back.
+fn take_out(edit laptops: Laptops, name: Str) -> Station {
+  var laptop = replace(edit laptops[name], Laptop(name))
+  laptop.begin_contact()
+  Station { laptop }
+}
+
+fn put_back(edit laptops: Laptops, take laptop: Laptop, contact: Contact) {
+  name = copy laptop.name
+  if contact.crashing.has(name) { laptop.crash() } else { laptop.end_contact() }
+  laptops[name] = laptop
+}
+
+fn Radio.exchange(
   edit self,
-  edit laptops: Laptops,
-  edit sender: Station,
-  edit receiver: Station,
-) -> Message? {
-  if is_quiet(sender, receiver) {
-    @deliver_late(edit laptops, edit sender, edit receiver)
-    @deliver_late(edit laptops, edit receiver, edit sender)
+  edit first: Station,
+  edit second: Station,
+  contact: Contact,
+  observe: fn(Transmission),
+) -> Tally {
+  var tally = Tally {}, is_firsts_turn = true
+  while contact.length != tally.sent {
+    if is_firsts_turn {
+      @break_silence(edit first, edit second)
+    } else {
+      @break_silence(edit second, edit first)
+    }
+
+    if is_quiet(first, second) { break }
+
+    // A laptop with nothing to send misses its turn.
+    first_sends = not first.outbox.is_empty() and (is_firsts_turn or second.outbox.is_empty())
+    tally.sent += 1
+    fate: Fate = if contact.lost.has(tally.sent) { :lost } else { @draw_fate() }
+    if fate is :lost { tally.lost += 1 }
+    sender = if first_sends { first } else { second }
+    observe(Transmission {
+      number: tally.sent,
+      sender: sender.laptop.name,
+      message: sender.outbox[0],
+      fate,
+    })
+
+    if first_sends {
+      send_next(edit first, edit second, fate)
+    } else {
+      send_next(edit second, edit first, fate)
+    }
+
+    is_firsts_turn = not first_sends
   }
 
-  if is_quiet(sender, receiver) {
-    sender.notice_quiet(edit laptops)
-    receiver.notice_quiet(edit laptops)
+  tally
+}
+
+fn send_next(edit from: Station, edit to: Station, fate: Fate) {
+  message = from.outbox.pop_front() else panic("only a laptop with something to send gets a turn")
+  if fate is :delivered | :repeated { to.hear(message) }
+  if fate is :delayed | :repeated { from.late.push(message) }
+}
+
+fn Station.hear(edit self, message: Message) {
+  for reply in @laptop.receive(message) { @outbox.push_back(reply) }
+}
+
+// Once neither has anything to send, late messages arrive. If that leaves the radio quiet, both
+// laptops notice.
+fn Radio.break_silence(edit self, edit a: Station, edit b: Station) {
+  if is_quiet(a, b) {
+    @deliver_late(edit a, edit b)
+    @deliver_late(edit b, edit a)
   }
 
-  if sender.outbox.is_empty() { swap(edit sender, edit receiver) }
-  sender.outbox.pop_front()
+  if is_quiet(a, b) {
+    a.notice_quiet()
+    b.notice_quiet()
+  }
 }
 
 fn is_quiet(a: Station, b: Station) -> Bool { a.outbox.is_empty() and b.outbox.is_empty() }
 
-fn Station.notice_quiet(edit self, edit laptops: Laptops) {
-  if laptops[@name].on_quiet() is some(message) { @outbox.push_back(message) }
+fn Station.notice_quiet(edit self) {
+  if @laptop.on_quiet() is some(message) { @outbox.push_back(message) }
 }
 
-fn Radio.deliver_late(edit self, edit laptops: Laptops, edit from: Station, edit to: Station) {
+fn Radio.deliver_late(edit self, edit from: Station, edit to: Station) {
   @rng.shuffle(edit from.late)
-  for message in from.late { to.hear(edit laptops, message) }
+  for message in from.late { to.hear(message) }
   from.late.clear()
 }
 

@@ -1,6 +1,6 @@
 import ./geometry { Offset }
 import ./journal { Measurement }
-import ./samples { amal, badr }
+import ./samples { amal, badr, carla }
 
 const full_contact = Contact { first: "amal", second: "badr" }
 
@@ -25,7 +25,8 @@ fn meet(
 ) -> List<(Text, Fate)> {
   var radio = Radio(seed), log = List<(Text, Fate)>()
   radio.faults = faults
-  radio.connect(edit laptops, contact, sent => log.push((sent.sender, sent.fate)))
+  tally = radio.connect(edit laptops, contact, sent => log.push((sent.sender, sent.fate)))
+  expect tally == Tally { sent: log.size, lost: log.count(sent => sent.1 == :lost) }
   log
 }
 
@@ -46,6 +47,72 @@ test "a full contact that loses nothing leaves both with everything" (
   _ = meet(edit laptops, full_contact, Faults { delay, repeat }, seed)
   expect held(laptops) == [a + b, a + b]
   expect laptops["amal"].journal.entries == laptops["badr"].journal.entries
+}
+
+type Team = amal | badr | carla
+type Length = Int where 0 <= it <= 12
+
+type Step =
+  | record(x: i32)
+  | retract(choice: u8)
+  | brush_past(peer: Team, Length, Faults, crashes: Bool)
+
+// Brief, faulty contacts leave gaps, second-hand entries and retractions without their links.
+fn laptops_after(steps: [(Team, Step)], seed: Int) -> Laptops {
+  var laptops = Map.of(Team.all, team => ("{team.name}", Laptop(team.name)))
+  for at, (team, step) in steps {
+    match step {
+      :record(x) =>
+        _ = laptops[team.name].record(Measurement { from: "a", to: "b", offset: Offset { x } })
+      :retract(choice) => {
+        links = laptops[team.name].journal.standing_links()
+        if links.is_empty() { continue }
+        _ = laptops[team.name].retract(links[Int(choice) % links.size].id)
+      }
+      :brush_past(peer, length, faults, crashes) => if peer != team {
+        crashing: List<Text> = if crashes { [team.name] } else { [] }
+        contact = Contact { first: team.name, second: peer.name, length, crashing }
+        _ = meet(edit laptops, contact, faults, seed + at)
+      }
+    }
+  }
+
+  laptops
+}
+
+fn expect_full_exchange(take laptops: Laptops, contact: Contact, faults: Faults, seed: Int) {
+  bystander = copy laptops["carla"].journal
+  var pooled = copy laptops["amal"].journal.entries
+  for id, content in laptops["badr"].journal.entries { pooled[id] = content }
+  _ = meet(edit laptops, contact, faults, seed)
+  expect laptops["amal"].journal.entries == pooled and laptops["badr"].journal.entries == pooled
+  expect laptops["carla"].journal.entries == bystander.entries
+}
+
+test "whatever came before, a full contact that loses nothing pools both journals" (
+  steps: List<(Team, Step)>,
+  delay: Percent,
+  repeat: Percent,
+  seed: u8,
+) {
+  contact =
+    each(full_contact, Contact { first: "badr", second: "amal", crashing: ["amal", "badr"] })
+  expect_full_exchange(laptops_after(steps, seed), contact, Faults { delay, repeat }, seed)
+}
+
+test "a full contact fills gaps, and passes on a third laptop's links and retractions" {
+  var laptops = laptops_after([(:carla, :record(1)), (:carla, :record(2)), (:carla, :record(3))], 1)
+  _ = meet(edit laptops, Contact { first: "carla", second: "amal", lost: [3], length: 6 })
+  _ = laptops["carla"].retract(carla(2))
+  _ = meet(edit laptops, Contact { first: "carla", second: "badr", length: 5 })
+  expect laptops["amal"].journal.entries.keys() == [carla(2), carla(3)]
+  expect laptops["badr"].journal.entries.keys() == [carla(4), carla(1)]
+  expect_full_exchange(
+    laptops,
+    full_contact,
+    Faults { delay: each(0, 50, 100), repeat: each(0, 100) },
+    1,
+  )
 }
 
 test "a brief contact is shared fairly, and the next one carries on from it" {

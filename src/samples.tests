@@ -4,6 +4,7 @@ import ./journal { Entry, EntryId, EntryNumber, Journal, Measurement }
 
 pub fn amal(number: EntryNumber) -> EntryId { EntryId { author: "amal", number } }
 pub fn badr(number: EntryNumber) -> EntryId { EntryId { author: "badr", number } }
+pub fn carla(number: EntryNumber) -> EntryId { EntryId { author: "carla", number } }
 
 pub fn link_entry(id: EntryId, from: Str, to: Str, offset: Offset = Offset {}) -> Entry {
   Entry { id, content: :link(Measurement { from, to, offset }) }

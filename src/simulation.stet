@@ -2,7 +2,7 @@
 import ./geometry { Distance }
 import ./laptop { Laptop, Message }
 import ./layout { Layout }
-import ./radio { Contact, Laptops, Radio }
+import ./radio { Contact, Laptops, Radio, Tally }
 import ./report { print_layout }
 import ./script { Event, Script }
 
@@ -48,10 +48,7 @@ fn Simulation.play(edit self, event: Event, print: fn(Str)) {
 fn Simulation.meet(edit self, contact: Contact, print: fn(Str)) {
   before = [contact.first, contact.second].map(name => (name, @entry_count(name)))
   prints_messages = @settings.prints_messages
-  var sent = 0, lost = 0
-  @radio.connect(edit @laptops, contact, transmission => {
-    sent += 1
-    if transmission.fate is :lost { lost += 1 }
+  Tally { sent, lost } = @radio.connect(edit @laptops, contact, transmission => {
     if prints_messages {
       radio.Transmission { number, sender, message, fate } = transmission
       print("  {number}. {sender} sends {describe(message)}: {fate.name}")
@@ -84,7 +81,7 @@ fn Simulation.sync(edit self) {
   var cable = Radio(@settings.seed)  // A new Radio has no faults.
   for _ in 0..2 {
     for second in names[1..] {
-      cable.connect(edit @laptops, Contact { first, second }, _ => {})
+      _ = cable.connect(edit @laptops, Contact { first, second }, _ => {})
     }
   }
 }
