@@ -83,10 +83,17 @@ These hold for every call that returns.
 - A laptop keeps each entry that it receives from another author. Unless it crashes first, it saves
   that entry as it was sent, when the radio is next quiet or the contact ends. It saves nothing else
   but what it records.
+- A contact that isn't cut short and loses no message leaves both laptops with all the entries that
+  either had. That holds after any earlier events, with late and repeated messages, and if a laptop
+  crashes as they part. After a `sync`, all the laptops have the same entries.
+- In any contact, the two laptops gain only each other's entries, and no other laptop changes. Between
+  the events of a run, each entry that any laptop has is in its author's journal too, with the same
+  content, so no two entries have one id.
 
 ## What's only tested
 
-- That contacts end, and that laptops come to hold the same entries despite faults.
+- That contacts end, and that laptops come to hold the same entries despite lost messages and contacts
+  that are cut short.
 - Which of several equally short chains is trusted.
 - The path that is shown for a loop, and all of the printed text.
 - Reading scripts, the simulated radio, and `invent`.

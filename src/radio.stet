@@ -1,7 +1,10 @@
 // The simulated network. Two laptops come into range and take turns to send, until they have
 // nothing more to say or the contact is cut short. A seed decides what goes wrong, so a run can be
 // repeated.
+part proofs/radio
+
 import random
+import ./journal { Entry, EntryId, Journal }
 import ./laptop { Laptop, Message }
 
 pub type Laptops = Map<Text, Laptop>
@@ -35,6 +38,31 @@ pub data Tally { sent: Size = 0, lost: Size = 0 }
 // are running late.
 type Station { laptop: Laptop, outbox: Deque<Message> = Deque(), late: List<Message> = [] }
 
+// Every entry that any laptop has is in its author's journal too, with the same content. So no two
+// entries anywhere have one id.
+pub spec fn are_consistent(laptops: Laptops) -> Bool {
+  every name, laptop in laptops {
+    laptop.name == name
+      and laptop.unsaved.is_empty()
+      and every id, content in laptop.journal.entries {
+        laptops.get(id.author) is some(author) and author.journal.entries.get(id) == content
+      }
+  }
+}
+
+// The laptop has lost nothing since `earlier`, and has gained only what the peer had.
+pub spec fn has_learned_from(laptop: Laptop, earlier: Laptop, peer: Laptop) -> Bool {
+  laptop.name == earlier.name
+    and laptop.journal.includes(earlier.journal)
+    and every id, content in laptop.journal.entries {
+      earlier.journal.entries.get(id) == content or peer.journal.entries.get(id) == content
+    }
+}
+
+pub spec fn have_same_entries(a: Laptop, b: Laptop) -> Bool {
+  a.journal.includes(b.journal) and b.journal.includes(a.journal)
+}
+
 // Runs a whole contact, and calls `observe` as each message is sent.
 pub fn Radio.connect(
   edit self,
@@ -42,10 +70,42 @@ pub fn Radio.connect(
   contact: Contact,
   observe: fn(Transmission),
 ) -> Tally {
+  require laptops.has(contact.first) and laptops.has(contact.second)
+  proved require are_consistent(laptops)
+  claim are_consistent(laptops)
+
+  // Whatever goes wrong, the two only gain each other's entries, and no other laptop changes.
+  claim laptops.has(contact.first) and laptops.has(contact.second)
+  claim has_learned_from(
+    laptops[contact.first],
+    (old laptops)[contact.first],
+    (old laptops)[contact.second],
+  )
+  claim has_learned_from(
+    laptops[contact.second],
+    (old laptops)[contact.second],
+    (old laptops)[contact.first],
+  )
+  claim every name: Text {
+    name == contact.first
+      or name == contact.second
+      or identical(laptops.get(name), (old laptops).get(name))
+  }
+
+  // If it isn't cut short and nothing is lost, they end up with the same entries, even if messages
+  // are late or repeated, or a laptop crashes as they part.
+  claim if result.lost == 0 and contact.length != result.sent {
+    have_same_entries(laptops[contact.first], laptops[contact.second])
+  }
+
+  claim @faults == old @faults
+  claim if @faults.loss == 0 and contact.lost.is_empty() { result.lost == 0 }
+
   var first = take_out(edit laptops, contact.first), second = take_out(edit laptops, contact.second)
   tally = @exchange(edit first, edit second, contact, observe)
   put_back(edit laptops, first.laptop, contact)
   put_back(edit laptops, second.laptop, contact)
+  proof stay_consistent(old laptops, laptops, contact.first, contact.second)
   tally
 }
 
@@ -69,8 +129,26 @@ fn Radio.exchange(
   contact: Contact,
   observe: fn(Transmission),
 ) -> Tally {
+  proved require are_sound(first, second) and are_starting(first, second)
+  claim are_sound(first, second)
+  claim has_learned_from(first.laptop, old first.laptop, old second.laptop)
+  claim has_learned_from(second.laptop, old second.laptop, old first.laptop)
+  claim if result.lost == 0 and contact.length != result.sent {
+    have_same_entries(first.laptop, second.laptop)
+  }
+
+  claim @faults == old @faults
+  claim if @faults.loss == 0 and contact.lost.is_empty() { result.lost == 0 }
+
   var tally = Tally {}, is_firsts_turn = true
   while contact.length != tally.sent {
+    invariant are_sound(first, second)
+    invariant has_learned_from(first.laptop, old first.laptop, old second.laptop)
+    invariant has_learned_from(second.laptop, old second.laptop, old first.laptop)
+    invariant tally.lost > 0 or are_starting(first, second) or are_catching_up(first, second)
+    invariant @faults == old @faults
+    invariant if @faults.loss == 0 and contact.lost.is_empty() { tally.lost == 0 }
+
     if is_firsts_turn {
       @break_silence(edit first, edit second)
     } else {
@@ -105,38 +183,94 @@ fn Radio.exchange(
 }
 
 fn send_next(edit from: Station, edit to: Station, fate: Fate) {
+  proved require are_sound(from, to)
+  claim are_sound(from, to)
+  claim identical(from.laptop, old from.laptop) and to.has_only_listened(old to)
+  claim if fate is not :lost and are_catching_up(old from, old to) { are_catching_up(from, to) }
+
   message = from.outbox.pop_front() else panic("only a laptop with something to send gets a turn")
   if fate is :delivered | :repeated { to.hear(message) }
   if fate is :delayed | :repeated { from.late.push(message) }
 }
 
 fn Station.hear(edit self, message: Message) {
-  for reply in @laptop.receive(message) { @outbox.push_back(reply) }
+  proved require @is_truthful()
+  proved require if message is :entry(entry) {
+    entry.id.author != @laptop.name or @laptop.holds(entry)
+  }
+
+  claim @is_truthful() and @has_only_listened(old self) and @has_heard(message)
+  claim every entry in @laptop.unsaved {
+    (old @laptop.unsaved).has(entry) or (message is :entry(sent) and sent == entry)
+  }
+
+  replies = @laptop.receive(message)
+  for at, reply in replies {
+    invariant identical(@outbox.items(), old @outbox.items() + replies[..at])
+
+    @outbox.push_back(reply)
+  }
 }
 
 // Once neither has anything to send, late messages arrive. If that leaves the radio quiet, both
 // laptops notice.
 fn Radio.break_silence(edit self, edit a: Station, edit b: Station) {
+  proved require are_sound(a, b)
+  claim are_sound(a, b) and @faults == old @faults
+  claim has_learned_from(a.laptop, old a.laptop, old b.laptop)
+  claim has_learned_from(b.laptop, old b.laptop, old a.laptop)
+  claim if are_starting(old a, old b) or are_catching_up(old a, old b) { are_catching_up(a, b) }
+  claim if is_quiet(a, b) { have_finished(a, b) }
+
   if is_quiet(a, b) {
     @deliver_late(edit a, edit b)
     @deliver_late(edit b, edit a)
   }
 
-  if is_quiet(a, b) {
-    a.notice_quiet()
-    b.notice_quiet()
-  }
+  if is_quiet(a, b) { notice_quiet(edit a, edit b) }
+}
+
+fn notice_quiet(edit a: Station, edit b: Station) {
+  proved require are_sound(a, b) and a.is_idle() and b.is_idle()
+  claim are_sound(a, b)
+  claim has_learned_from(a.laptop, old a.laptop, old b.laptop)
+  claim has_learned_from(b.laptop, old b.laptop, old a.laptop)
+  claim if are_starting(old a, old b) or are_catching_up(old a, old b) { are_catching_up(a, b) }
+  claim if is_quiet(a, b) { have_finished(a, b) }
+
+  a.notice_quiet()
+  b.notice_quiet()
 }
 
 fn is_quiet(a: Station, b: Station) -> Bool { a.outbox.is_empty() and b.outbox.is_empty() }
 
 fn Station.notice_quiet(edit self) {
+  proved require @is_idle()
+  claim @is_truthful() and @late.is_empty() and @laptop.has_saved(old @laptop)
+  claim @laptop.name == old @laptop.name and @laptop.journal.includes(old @laptop.journal)
+  claim if (old @laptop).is_asking() { @has_summary_on_its_way() }
+
   if @laptop.on_quiet() is some(message) { @outbox.push_back(message) }
 }
 
 fn Radio.deliver_late(edit self, edit from: Station, edit to: Station) {
+  proved require are_sound(from, to)
+  claim are_sound(from, to) and @faults == old @faults
+  claim identical(from.laptop, old from.laptop) and to.has_only_listened(old to)
+  claim from.late.is_empty()
+  claim if (old from.late).is_empty() { identical(to, old to) }
+  claim identical(from.outbox, old from.outbox)
+  claim if are_catching_up(old from, old to) { are_catching_up(from, to) }
+
   @rng.shuffle(edit from.late)
-  for message in from.late { to.hear(message) }
+  for at, message in from.late {
+    invariant are_sound(from, to) and to.has_only_listened(old to)
+    invariant every heard in from.late[..at] { to.has_heard(heard) }
+    invariant at > 0 or identical(to, old to)
+
+    to.hear(message)
+  }
+
   from.late.clear()
 }
 

@@ -2,13 +2,23 @@
 import ./geometry { Distance }
 import ./laptop { Laptop, Message }
 import ./layout { Layout }
-import ./radio { Contact, Laptops, Radio, Tally }
+import ./radio { Contact, Laptops, Radio, Tally, are_consistent, have_same_entries }
 import ./report { print_layout }
 import ./script { Event, Script }
 
 pub data Settings { tolerance: Distance, seed: Int, prints_messages: Bool }
 
 type Simulation { settings: Settings, radio: Radio, laptops: Laptops = Map() }
+  claim are_consistent(@laptops)
+
+  // No event makes a laptop lose or change an entry that it has saved.
+  claim every method { keeps_journals(@laptops, old @laptops) }
+
+spec fn keeps_journals(laptops: Laptops, earlier: Laptops) -> Bool {
+  every name, laptop in earlier {
+    laptops.get(name) is some(later) and later.journal.includes(laptop.journal)
+  }
+}
 
 pub fn run(script: Script, settings: Settings, print: fn(Str)) {
   var simulation = Simulation(settings)
@@ -23,7 +33,10 @@ fn Simulation.new(settings: Settings) -> Simulation {
 
 fn Simulation.play(edit self, event: Event, print: fn(Str)) {
   match event {
-    :join(name) => @laptops[name] = Laptop(name)
+    :join(name) => {
+      if @laptops.has(name) { panic("a script can't declare a laptop twice") }
+      @laptops[name] = Laptop(name)
+    }
     :link(name, measurement) => {
       id = @laptops[name].record(measurement)
       print("{name} records {id}, from {measurement.from} to {measurement.to}")
@@ -76,14 +89,34 @@ fn describe(message: Message) -> Text {
 
 // The first laptop collects every entry on its first round, and hands them out on its second.
 fn Simulation.sync(edit self) {
+  claim every _, a in @laptops {
+    every _, b in @laptops { have_same_entries(a, b) }
+  }
+
   names = @laptops.keys()
   first = names.first() else return
-  var cable = Radio(@settings.seed)  // A new Radio has no faults.
-  for _ in 0..2 {
-    for second in names[1..] {
-      _ = cable.connect(edit @laptops, Contact { first, second }, _ => {})
+  for at, second in names[1..] {
+    invariant every name: Text { @laptops.has(name) == names.has(name) }
+    invariant every name in names[..at + 1] {
+      @laptops[first].journal.includes(@laptops[name].journal)
     }
+
+    @connect_by_cable(Contact { first, second })
   }
+
+  spec pooled = @laptops[first].journal
+  for at, second in names[1..] {
+    invariant every name: Text { @laptops.has(name) == names.has(name) }
+    invariant every name in names { pooled.includes(@laptops[name].journal) }
+    invariant every name in names[..at + 1] { @laptops[name].journal.includes(pooled) }
+
+    @connect_by_cable(Contact { first, second })
+  }
+}
+
+fn Simulation.connect_by_cable(edit self, contact: Contact) {
+  var cable = Radio(@settings.seed)  // A new Radio has no faults.
+  _ = cable.connect(edit @laptops, contact, _ => {})
 }
 
 // Each laptop works out its own layout, and those that get the same one are shown together.
