@@ -16,6 +16,18 @@ fn laptops_with(amal_links: Int, badr_links: Int) -> Laptops {
   laptops
 }
 
+// Between contacts, nothing is unsaved, and each entry is in its author's journal.
+fn could_occur(laptops: Laptops) -> Bool {
+  laptops.all(
+    (name, laptop) => laptop.name == name
+      and laptop.unsaved.is_empty()
+      and laptop.journal.entries.all(
+        (id, content) => laptops.get(id.author) is some(author)
+          and author.journal.entries.get(id) == content
+      )
+  )
+}
+
 // Returns who sent each message, and what became of it.
 fn meet(
   edit laptops: Laptops,
@@ -23,6 +35,8 @@ fn meet(
   faults: Faults = Faults {},
   seed: Int = 1,
 ) -> List<(Text, Fate)> {
+  require could_occur(laptops)
+
   var radio = Radio(seed), log = List<(Text, Fate)>()
   radio.faults = faults
   tally = radio.connect(edit laptops, contact, sent => log.push((sent.sender, sent.fate)))
