@@ -1,0 +1,181 @@
+// Plays generated surveys, reads back what's printed at the end, and checks it against each
+// laptop's journal.
+import ./geometry { Offset, Pose }
+import ./journal { EntryId, Link, Measurement }
+import ./samples { Nudge, Room }
+
+type Team = amal | badr | carla
+type Length = Int where 0 <= it <= 9
+
+type Step =
+  | measure(from: Room, to: Room, Offset)
+  | measure_nearby(from: Room, to: Room, x: Nudge, z: Nudge)
+  | retract(author: Team, number: Length)
+  | meet(peer: Team, Length?)
+
+fn event_of(team: Team, step: Step) -> Event? {
+  match step {
+    :measure(from, to, offset) => link_event(team, from, to, offset)
+    :measure_nearby(from, to, x, z) => link_event(team, from, to, Offset { x, z })
+    :retract(author, number) =>
+      :retract(team.name, EntryId { author: author.name, number: number % 4 + 1 })
+    :meet(peer, length) => if peer == team {
+      none
+    } else {
+      :meet(Contact { first: team.name, second: peer.name, length })
+    }
+  }
+}
+
+fn link_event(team: Team, from: Room, to: Room, offset: Offset) -> Event? {
+  if from == to { return none }
+  :link(team.name, Measurement { from: from.name, to: to.name, offset })
+}
+
+data Row { frame: Text, pose: Pose, source: Text }
+data Loop { id: Text, distance: Int, turns: Int, path: List<Text> }
+
+// What's printed below one `==` heading.
+data Section { heading: Text, rows: Map<Text, Row> = Map(), loops: List<Loop> = [] }
+
+fn number(word: Str) -> Int { word.to_int() else panic("`{word}` isn't a number") }
+
+fn read_back(lines: [Text]) -> List<Section> {
+  var sections = List<Section>(), frame = ""
+  for at, line in lines {
+    if line.starts_with("== ") {
+      sections.push(Section { heading: line })
+      continue
+    }
+
+    if lines[at - 1].starts_with("loop ") { continue }
+    edit section = sections[sections.size - 1]
+    words = line.words().list()
+    match words {
+      ["frame", "of", origin] => frame = origin
+      ["scan", "x", "y", "z", "turns", "placed", "from"] => {}
+      ["loop", "closed", "by", id, "misses", "by", distance, "mm", ..] => section.loops.push(Loop {
+        id,
+        distance: number(distance),
+        turns: if words.size > 8 { number(words[9]) } else { 0 },
+        path: lines[at + 1].words().map(word => "{word}"),
+      })
+      [scan, x, y, z, turns, ..] => {
+        pose = Pose { x: number(x), y: number(y), z: number(z), turns: number(turns) }
+        repeated = section.rows.put(scan, Row { frame, pose, source: words[5..].join(" ") })
+        expect repeated is none
+      }
+      else => panic("can't read `{line}`")
+    }
+  }
+
+  sections
+}
+
+fn Section.owners(self) -> List<Text> {
+  @heading[3..].cut(':').0.split_text(", ").map(name => "{name}")
+}
+
+fn expect_positions(section: Section, layout: Layout) {
+  expect section.rows.size == layout.placements.size
+  for scan, placement in layout.placements {
+    source = if placement.via is some(link) {
+      "{if link.to == scan { link.from } else { link.to }} ({link.id.author}:{link.id.number})"
+    } else {
+      "-"
+    }
+
+    expect section.rows.get(scan) == Row { frame: placement.origin, pose: placement.pose, source }
+  }
+}
+
+// This works from the printed positions, as a reader would, and not from the layout's conflicts.
+fn expect_loops(section: Section, links: [Link], tolerance: Int) {
+  var expected = List<Text>()
+  for link in links {
+    expect section.rows[link.from].frame == section.rows[link.to].frame
+    (a, b) = (section.rows[link.from].pose.forward(link.offset), section.rows[link.to].pose)
+    squared = [a.x - b.x, a.y - b.y, a.z - b.z].sum(gap => i128(gap) * gap)
+    if a.turns == b.turns and squared <= tolerance * tolerance { continue }
+    shown = section.loops.get(expected.size) else panic("{link.id} isn't reported")
+    expected.push("{link.id}")
+    distance = i128(shown.distance)
+    expect squared <= distance * distance
+      and (distance == 0 or (distance - 1) * (distance - 1) < squared)
+    expect shown.turns == [0, 1, 2, 1][(a.turns - b.turns).abs()]
+    expect shown.path[..3] == [link.from, "({link.id})", link.to] and shown.path.last() == link.from
+    for at in 3..shown.path.size by 2 {
+      (here, id, there) = (shown.path[at - 1], shown.path[at], shown.path[at + 1])
+      expect section.rows[here].source == "{there} {id}"
+        or section.rows[there].source == "{here} {id}"
+    }
+  }
+
+  expect section.loops.map(shown => copy shown.id) == expected
+}
+
+fn expect_counts(section: Section, tolerance: Int) {
+  words = section.heading.cut(':').1?.words().list() else panic("a heading has a colon")
+  frames = Set.of(section.rows.map((_, row) => copy row.frame))
+  expect words.filter_map(word => word.to_int())
+    == [section.rows.size, frames.size, section.loops.size, tolerance]
+}
+
+fn expect_true_report(steps: [(Team, Step)], tolerance: Distance) {
+  var simulation = Simulation(Settings { tolerance, seed: 1, prints_messages: false })
+  for team in Team.all {
+    simulation.play(:join(team.name), _ => {})
+  }
+
+  for (team, step) in steps {
+    if event_of(team, step) is some(event) {
+      simulation.play(event, _ => {})
+    }
+  }
+
+  var lines = List<Text>()
+  simulation.show_all(line => lines.push(line))
+  sections = read_back(lines)
+  expect sections.flat_map(section => section.owners()).sorted() == ["amal", "badr", "carla"]
+  for name, laptop in copy simulation.laptops {
+    layout = Layout.of(laptop.journal, tolerance)
+    section = sections.first_where(listed => listed.owners().has(name)) else panic("it's listed")
+    expect_positions(section, layout)
+    expect_loops(section, laptop.journal.standing_links(), tolerance)
+    expect_counts(section, tolerance)
+    for peer, other in simulation.laptops {
+      expect section.owners().has(peer) == (Layout.of(other.journal, tolerance) == layout)
+    }
+
+    var own = List<Text>()
+    simulation.play(:show(name), line => own.push(line))
+    heading = "== {name}:{section.heading.cut(':').1 else ""}"
+    expect read_back(own) == [Section { ..section, heading }]
+  }
+}
+
+test "what's printed is true of each laptop that it's printed for" (steps: List<(Team, Step)>) {
+  expect_true_report(steps, each(0, 3))
+}
+
+test "laptops with as many scans, groups and loops are still shown apart if those differ" {
+  (from, to, x) = each((Room.a, Room.b, 2), (Room.b, Room.c, 1), (Room.b, Room.a, 1))
+  expect_true_report(
+    [(:amal, :measure_nearby(:a, :b, 1, 0)), (:badr, :measure_nearby(from, to, i32(x), 0))],
+    0,
+  )
+}
+
+test "laptops with the same positions are shown apart if their loops differ" {
+  expect_true_report(
+    [
+      (:amal, :measure_nearby(:a, :b, 0, 0)),
+      (:amal, :meet(:badr, none)),
+      (:amal, :meet(:carla, none)),
+      (:badr, :measure_nearby(:a, :b, 2, 0)),
+      (:badr, :measure_nearby(:b, :a, 3, 1)),
+      (:carla, :measure(:a, :b, Offset { turns: 2 })),
+    ],
+    0,
+  )
+}
