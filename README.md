@@ -73,6 +73,8 @@ These hold for every call that returns.
   or by a turn. Its miss is the true distance, rounded up, and the fewest quarter turns.
 - Every scan in a frame has a chain of remaining links to that frame's origin, and no remaining link
   joins two frames. Every scan is listed in its own frame, and in no other.
+- The loop that's traced for a reported link starts with that link, and returns to its start by trusted
+  links.
 - A frame's origin is its first scan by name, and sits at 0, 0, 0 with no turn. Each other scan sits
   exactly where its trusted link says, and no chain from the origin is shorter than its trusted one.
 - Nothing that a laptop does, even crashing, changes or loses an entry that it has saved. Once it has
@@ -95,7 +97,7 @@ These hold for every call that returns.
 - That contacts end, and that laptops come to hold the same entries despite lost messages and contacts
   that are cut short.
 - Which of several equally short chains is trusted.
-- The path that is shown for a loop, and all of the printed text.
+- That a loop visits no scan twice, and all of the printed text.
 - Reading scripts, the simulated radio, and `invent`.
 
 Overflow is checked at run time. The disk is simulated in memory, and a save is taken to be all or

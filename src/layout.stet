@@ -136,12 +136,36 @@ pub fn Layout.groups(self) -> Map<Scan, List<Scan>> {
   @placements.keys().sorted().group_by(scan => copy @placements[scan].origin)
 }
 
+// Whether walking the links in order, each in either direction, leads from `start` to `end`.
+pub spec fn leads(path: [Link], start: Scan, end: Scan) -> Bool {
+  last = path.last() else return start == end
+  last.touches(end) and leads(path[..path.size - 1], start, last.other_end(end))
+}
+
+pub spec fn Layout.trusts(self, link: Link) -> Bool {
+  @placements.get(link.from)?.via == link or @placements.get(link.to)?.via == link
+}
+
 // The loop that an unused link closes, in walking order: that link, and then the trusted links that
 // lead from its `to` scan back to its `from` scan.
 pub fn Layout.loop_closed_by(self, unused: Link) -> List<Link> {
+  claim if follows_links(@placements, @links) {
+    result.first() == unused
+      and leads(result, unused.from, unused.from)
+      and every at in 1..result.size { @trusts(result[at]) }
+  }
+
   var outward: List<Link> = [unused], homeward = List<Link>()
   var ahead = copy unused.to, behind = copy unused.from
   while ahead != behind {
+    invariant outward.first() == unused
+    invariant if follows_links(@placements, @links) {
+      leads(outward, unused.from, ahead)
+        and leads(homeward, unused.from, behind)
+        and (every at in 1..outward.size { @trusts(outward[at]) })
+        and every link in homeward { @trusts(link) }
+    }
+
     if @placements[ahead].depth >= @placements[behind].depth {
       outward.push(@step_toward_origin(edit ahead))
     } else {
@@ -149,10 +173,15 @@ pub fn Layout.loop_closed_by(self, unused: Link) -> List<Link> {
     }
   }
 
+  proof paths_meet(outward, homeward, unused.from, ahead)
   outward + homeward.reversed()
 }
 
 fn Layout.step_toward_origin(self, edit scan: Scan) -> Link {
+  claim if follows_links(@placements, @links) {
+    @trusts(result) and result.touches(scan) and result.other_end(scan) == old scan
+  }
+
   link = @placements[scan].via else panic("a link's ends meet at their origin, or before it")
   scan = link.other_end(scan)
   link
@@ -251,5 +280,19 @@ proof fn no_chain_is_shorter(placed: Placements, links: [Link], scan: Scan, leng
     } by {
       no_chain_is_shorter(placed, links, link.other_end(scan), length - 1)
     }
+  }
+}
+
+proof fn paths_meet(outward: [Link], homeward: [Link], start: Scan, meeting: Scan) {
+  claim if leads(outward, start, meeting) and leads(homeward, start, meeting) {
+    leads(outward + homeward.reversed(), start, start)
+  }
+
+  decreases homeward.size
+
+  if homeward.last() is some(last) {
+    rest = homeward[..homeward.size - 1]
+    prove outward + homeward.reversed() == outward + [last] + rest.reversed()
+    paths_meet(outward + [last], rest, start, last.other_end(meeting))
   }
 }
