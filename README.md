@@ -91,13 +91,19 @@ These hold for every call that returns.
 - In any contact, the two laptops gain only each other's entries, and no other laptop changes. Between
   the events of a run, each entry that any laptop has is in its author's journal too, with the same
   content, so no two entries have one id.
+- The report goes through every scan, under its own frame and no other, and every reported link. The
+  cells of a scan's row hold its name, position and turns. The final report has every laptop, and lists
+  two together only if they work out the same layout.
 
 ## What's only tested
 
 - That contacts end, and that laptops come to hold the same entries despite lost messages and contacts
   that are cut short.
 - Which of several equally short chains is trusted.
-- That a loop visits no scan twice, and all of the printed text.
+- That a loop visits no scan twice.
+- Turning those rows and loops into lines of text, the "placed from" column, the counts in a heading,
+  and the lines that tell of each event. One test reads back what generated surveys print, and checks
+  it against each laptop's journal.
 - Reading scripts, the simulated radio, and `invent`.
 
 Overflow is checked at run time. The disk is simulated in memory, and a save is taken to be all or

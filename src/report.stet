@@ -6,23 +6,73 @@ import ./layout { Conflict, Layout }
 
 // `owners` are the laptops that have this layout.
 pub fn print_layout(owners: [Text], layout: Layout, tolerance: Distance, print: fn(Str)) {
+  // Every scan is printed under its own frame, and under no other.
+  claim every scan, placement in layout.placements { was_printed(scan, placement.origin) }
+
+  claim before print_frame(shown, origin, scans, _) {
+    identical(shown, layout)
+      and every scan in scans { layout.placements.get(scan)?.origin == origin }
+  }
+
+  // Every conflict is printed, and no other loop.
+  claim every conflict in layout.conflicts { print_loop(conflict: conflict) returned _ }
+  claim before print_loop(shown, conflict, _) {
+    identical(shown, layout) and layout.conflicts.has(conflict)
+  }
+
   groups = layout.groups()
   scan_count = layout.placements.size.with_noun("scan", "scans")
   group_count = groups.size.with_noun("group", "unconnected groups")
   loop_count = layout.conflicts.size.with_noun("loop", "loops")
   print("== {owners.join(", ")}: {scan_count} in {group_count}, {loop_count} over {tolerance} mm")
   for origin, scans in groups {
-    print("frame of {origin}")
-    for line in position_table(layout, scans).lines() { print("  {line}") }
+    invariant every scan, placement in layout.placements {
+      _rest.has(placement.origin) or was_printed(scan, placement.origin)
+    }
+
+    print_frame(layout, origin, scans, print)
   }
 
   for conflict in layout.conflicts {
-    print("loop closed by {conflict.link.id} misses by {describe_miss(conflict.miss)}")
-    print("  {describe_loop(layout, conflict)}")
+    invariant every scan, placement in layout.placements { was_printed(scan, placement.origin) }
+
+    print_loop(layout, conflict, print)
   }
 }
 
-fn position_table(layout: Layout, scans: [Scan]) -> Text {
+spec fn was_printed(scan: Scan, frame: Scan) -> Bool {
+  any print_frame(_, origin, scans, _) returned _ { origin == frame and scans.has(scan) }
+}
+
+fn print_frame(layout: Layout, origin: Scan, scans: [Scan], print: fn(Str)) {
+  print("frame of {origin}")
+  text = unicode.format_table(position_rows(layout, scans), [:left, :right, :right, :right, :right])
+  for line in text.lines() { print("  {line}") }
+}
+
+fn print_loop(layout: Layout, conflict: Conflict, print: fn(Str)) {
+  print("loop closed by {conflict.link.id} misses by {describe_miss(conflict.miss)}")
+  print("  {describe_loop(layout, conflict)}")
+}
+
+// The row starts with the scan's name, and then its x, y, z and turns.
+spec fn shows_position(row: [Text], scan: Scan, pose: Pose) -> Bool {
+  row.size == 6
+    and row[0] == scan
+    and row[1].bytes == signed_decimal(pose.x)
+    and row[2].bytes == signed_decimal(pose.y)
+    and row[3].bytes == signed_decimal(pose.z)
+    and row[4].bytes == signed_decimal(pose.turns)
+}
+
+// The first row has the columns' headings.
+fn position_rows(layout: Layout, scans: [Scan]) -> List<List<Text>> {
+  claim result.size == scans.size + 1
+  claim every at, scan in scans {
+    layout.placements.get(scan) is some(placement)
+      and shows_position(result[at + 1], scan, placement.pose)
+  }
+
   var rows: List<List<Text>> = [["scan", "x", "y", "z", "turns", "placed from"]]
   for scan in scans {
     placement = layout.placements[scan]
@@ -31,7 +81,7 @@ fn position_table(layout: Layout, scans: [Scan]) -> Text {
     rows.push([scan, "{x}", "{y}", "{z}", "{turns}", source])
   }
 
-  unicode.format_table(rows, [:left, :right, :right, :right, :right])
+  rows
 }
 
 fn describe_miss(miss: Miss) -> Text {

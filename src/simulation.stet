@@ -32,6 +32,11 @@ fn Simulation.new(settings: Settings) -> Simulation {
 }
 
 fn Simulation.play(edit self, event: Event, print: fn(Str)) {
+  claim if event is :show(name) { was_shown(name) }
+  claim before print_layout(owners, shown, tolerance, _) {
+    (old self).is_layout_of(shown, owners, tolerance)
+  }
+
   match event {
     :join(name) => {
       if @laptops.has(name) { panic("a script can't declare a laptop twice") }
@@ -119,21 +124,76 @@ fn Simulation.connect_by_cable(edit self, contact: Contact) {
   _ = cable.connect(edit @laptops, contact, _ => {})
 }
 
-// Each laptop works out its own layout, and those that get the same one are shown together.
 fn Simulation.show_all(self, print: fn(Str)) {
-  var views = List<(Layout, List<Text>)>()
-  for name, _ in @laptops {
-    own = @layout(name)
-    if views.find_where(view => view.0 == own) is some(at) {
-      views[at].1.push(name)
-    } else {
-      views.push((own, [name]))
+  // Every laptop is shown, and only ever with the layout that it works out itself.
+  claim every name, _ in @laptops { was_shown(name) }
+  claim before print_layout(owners, shown, tolerance, _) { @is_layout_of(shown, owners, tolerance) }
+
+  views = @views()
+  for at, view in views {
+    invariant every done in views[..at] {
+      every name in done.owners { was_shown(name) }
+    }
+
+    print_layout(view.owners, view.layout, @settings.tolerance, print)
+  }
+}
+
+// Whether each of the owners works out this layout from its own journal, at the run's tolerance.
+spec fn Simulation.is_layout_of(self, shown: Layout, owners: [Text], tolerance: Distance) -> Bool {
+  tolerance == @settings.tolerance and every owner in owners {
+    @laptops.has(owner) and shown == Layout.of(@laptops[owner].journal, tolerance)
+  }
+}
+
+spec fn was_shown(name: Text) -> Bool {
+  any print_layout(owners, _, _, _) returned _ { owners.has(name) }
+}
+
+data View { layout: Layout, owners: List<Text> }
+
+// Each laptop works out its own layout, and those that get the same one are shown together.
+fn Simulation.views(self) -> List<View> {
+  claim every name, _ in @laptops {
+    any view in result { view.owners.has(name) }
+  }
+
+  claim every view in result {
+    every owner in view.owners {
+      @laptops.has(owner) and view.layout == Layout.of(@laptops[owner].journal, @settings.tolerance)
     }
   }
 
-  for (shared_layout, owners) in views {
-    print_layout(owners, shared_layout, @settings.tolerance, print)
+  claim every j in 0..result.size {
+    every i in 0..j { result[i].layout != result[j].layout }
   }
+
+  var views = List<View>()
+  for name, _ in @laptops {
+    invariant every done, _ in @laptops {
+      _rest.has(done) or any view in views { view.owners.has(done) }
+    }
+
+    invariant every view in views {
+      every owner in view.owners {
+        @laptops.has(owner)
+          and view.layout == Layout.of(@laptops[owner].journal, @settings.tolerance)
+      }
+    }
+
+    invariant every j in 0..views.size {
+      every i in 0..j { views[i].layout != views[j].layout }
+    }
+
+    own = @layout(name)
+    if views.find_where(view => view.layout == own) is some(at) {
+      views[at].owners.push(name)
+    } else {
+      views.push(View { layout: own, owners: [name] })
+    }
+  }
+
+  views
 }
 
 fn Simulation.layout(self, name: Str) -> Layout {
