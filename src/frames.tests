@@ -44,4 +44,14 @@ test "of two equally short chains, the one with the first id is trusted" {
   expect placed["b"].via?.id == amal(7)
 }
 
+test "equally short chains are compared from the origin, and not by their last links or scans" {
+  placed = placed_by([
+    link_entry(amal(1), "a", "c"),
+    link_entry(amal(2), "a", "b"),
+    link_entry(amal(3), "b", "d"),
+    link_entry(amal(4), "c", "d"),
+  ])
+  expect placed["d"].via?.id == amal(4)
+}
+
 test "an empty journal has no frames" { expect placed_by([]).is_empty() }
