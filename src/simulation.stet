@@ -20,6 +20,12 @@ spec fn keeps_journals(laptops: Laptops, earlier: Laptops) -> Bool {
   }
 }
 
+spec fn all_have_same_entries(laptops: Laptops) -> Bool {
+  every _, a in laptops {
+    every _, b in laptops { have_same_entries(a, b) }
+  }
+}
+
 pub fn run(script: Script, settings: Settings, print: fn(Str)) {
   var simulation = Simulation(settings)
   for event in script.events { simulation.play(event, print) }
@@ -32,6 +38,7 @@ fn Simulation.new(settings: Settings) -> Simulation {
 }
 
 fn Simulation.play(edit self, event: Event, print: fn(Str)) {
+  claim if event is :sync { all_have_same_entries(@laptops) }
   claim if event is :show(name) { was_shown(name) }
   claim before print_layout(owners, shown, tolerance, _) {
     (old self).is_layout_of(shown, owners, tolerance)
@@ -94,9 +101,7 @@ fn describe(message: Message) -> Text {
 
 // The first laptop collects every entry on its first round, and hands them out on its second.
 fn Simulation.sync(edit self) {
-  claim every _, a in @laptops {
-    every _, b in @laptops { have_same_entries(a, b) }
-  }
+  claim all_have_same_entries(@laptops)
 
   names = @laptops.keys()
   first = names.first() else return
