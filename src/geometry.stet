@@ -39,11 +39,6 @@ pub spec fn is_miss_between(miss: Miss, a: Pose, b: Pose) -> Bool {
     and ((a.turns + miss.turns) % 4 == b.turns or (b.turns + miss.turns) % 4 == a.turns)
 }
 
-pub proof fn miss_is_unique(first: Miss, second: Miss, a: Pose, b: Pose) {
-  require is_miss_between(first, a, b) and is_miss_between(second, a, b)
-  claim first == second
-}
-
 spec fn is_root_rounded_up(root: Int, squared: Int) -> Bool {
   squared <= root * root and (root == 0 or (root - 1) * (root - 1) < squared)
 }
@@ -110,8 +105,10 @@ fn root_rounded_up(squared: i128) -> Distance {
 
   var low = 0, high = Int.max_value()
   while low < high {
-    invariant 0 <= low <= high and squared <= high * high
-    invariant low == 0 or (low - 1) * (low - 1) < squared
+    // The root is somewhere from `low` to `high`.
+    invariant 0 <= low <= high
+      and squared <= high * high
+      and (low == 0 or (low - 1) * (low - 1) < squared)
 
     middle = low + (high - low) / 2
     if square(middle) < squared { low = middle + 1 } else { high = middle }

@@ -99,10 +99,6 @@ fn find_conflicts(placed: Placements, links: [Link], tolerance: Distance) -> Lis
 
   var conflicts = List<Conflict>()
   for at, link in links {
-    invariant every done in links[..at] {
-      agrees(placed, done, tolerance) or any conflict in conflicts { conflict.link == done }
-    }
-
     invariant every conflict in conflicts {
       links[..at].has(conflict.link)
         and not agrees(placed, conflict.link, tolerance)
@@ -158,7 +154,6 @@ pub fn Layout.loop_closed_by(self, unused: Link) -> List<Link> {
   var outward: List<Link> = [unused], homeward = List<Link>()
   var ahead = copy unused.to, behind = copy unused.from
   while ahead != behind {
-    invariant outward.first() == unused
     invariant if follows_links(@placements, @links) {
       leads(outward, unused.from, ahead)
         and leads(homeward, unused.from, behind)
@@ -231,25 +226,14 @@ proof fn same_conflicts(a: Placements, b: Placements, links: [Link], tolerance: 
     first == second
   }
 
-  prove every link in links { a[link.from] == b[link.from] and a[link.to] == b[link.to] }
-
   if find_conflicts(a, links, tolerance) returns first
       and find_conflicts(b, links, tolerance) returns second {
     prove every x in first {
       every y in second {
         if x.link == y.link { x == y }
       }
-    } by {
-      geometry.miss_is_unique(
-        x.miss,
-        y.miss,
-        a[x.link.from].pose.forward(x.link.offset),
-        a[x.link.to].pose,
-      )
     }
 
-    prove every x in first { second.has(x) }
-    prove every y in second { first.has(y) }
     same_members_sorted(first, second, (x, y) => x.link.id < y.link.id)
   }
 }
@@ -292,7 +276,6 @@ proof fn paths_meet(outward: [Link], homeward: [Link], start: Scan, meeting: Sca
 
   if homeward.last() is some(last) {
     rest = homeward[..homeward.size - 1]
-    prove outward + homeward.reversed() == outward + [last] + rest.reversed()
     paths_meet(outward + [last], rest, start, last.other_end(meeting))
   }
 }

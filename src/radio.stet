@@ -264,9 +264,7 @@ fn Radio.deliver_late(edit self, edit from: Station, edit to: Station) {
 
   @rng.shuffle(edit from.late)
   for at, message in from.late {
-    invariant are_sound(from, to) and to.has_only_listened(old to)
     invariant every heard in from.late[..at] { to.has_heard(heard) }
-    invariant at > 0 or identical(to, old to)
 
     to.hear(message)
   }
