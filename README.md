@@ -65,52 +65,63 @@ A `#` starts a comment.
 
 These hold for every call that returns.
 
+Positions and loops:
+
 - Laptops with the same remaining links, and the same tolerance, compute the same positions and report
   the same links with the same misses. It doesn't matter what order the entries arrived in, who
   retracted a link, or whether a retracted link ever arrived. A scan that only one of them has heard
   of is alone in its own frame.
-- A remaining link is reported, once, if and only if it misses the positions by more than the tolerance
-  or by a turn. Its miss is the true distance, rounded up, and the fewest quarter turns.
 - Every scan in a frame has a chain of remaining links to that frame's origin, and no remaining link
-  joins two frames. Every scan is listed in its own frame, and in no other.
-- The loop that's traced for a reported link starts with that link, and returns to its start by trusted
-  links.
+  joins two frames.
 - A frame's origin is its first scan by name, and sits at 0, 0, 0 with no turn. Each other scan sits
   exactly where its trusted link says, and no chain from the origin is shorter than its trusted one.
-- Nothing that a laptop does, even crashing, changes or loses an entry that it has saved. Once it has
-  saved a retraction, it never uses that link again.
-- A laptop saves each of its own entries under an id that it hasn't used before. It only sends entries
-  that it has saved, and answers a peer's summary with all of those that the peer lacks. Its own
-  summary says exactly what it has saved.
+- A remaining link is reported, once, if and only if it misses the positions by more than the
+  tolerance or by a turn. Its miss is the true distance, rounded up, and the fewest quarter turns.
+- The loop that's traced for a reported link starts with that link, and returns to its start by
+  trusted links.
+
+Laptops and contacts:
+
+- Nothing that a laptop does, even crashing, changes or loses an entry that it has saved, and nor does
+  any event of a script. Once it has saved a retraction, it never uses that link again.
+- A laptop saves each of its own entries under an id that it hasn't used before. Between the events of
+  a run, each entry that any laptop has is in its author's journal too, with the same content, so no
+  two entries have one id.
+- A laptop's summary says exactly what it has saved. It only sends entries that it has saved, and
+  answers a peer's summary with all of those that the peer lacks.
 - A laptop keeps each entry that it receives from another author. Unless it crashes first, it saves
-  that entry as it was sent, when the radio is next quiet or the contact ends. It saves nothing else
-  but what it records.
-- A contact that isn't cut short and loses no message leaves both laptops with all the entries that
+  that entry as it was sent, when the radio is next quiet or the contact ends.
+- In any contact, the two laptops gain only each other's entries, and no other laptop changes.
+- A contact that ends by itself and loses no message leaves both laptops with all the entries that
   either had. That holds after any earlier events, with late and repeated messages, and if a laptop
   crashes as they part. After a `sync`, all the laptops have the same entries.
-- In any contact, the two laptops gain only each other's entries, and no other laptop changes. Between
-  the events of a run, each entry that any laptop has is in its author's journal too, with the same
-  content, so no two entries have one id.
-- The report goes through every scan, under its own frame and no other, and every reported link. The
-  cells of a scan's row hold its name, position and turns. The final report has every laptop, and lists
-  two together only if they work out the same layout.
+
+Reports:
+
+- A report goes through every scan, under its own frame and no other, and through every reported link
+  and no other. The cells of a scan's row hold its name, position and turns.
+- The final report has every laptop. There and after `show`, a laptop is only ever listed with the
+  layout that it works out itself, so laptops that are listed together agree.
+- These proofs stop at the calls that print one frame, one loop or one layout. They don't cover the
+  text that those calls write.
 
 ## What's only tested
 
+- The printed text. One test reads back the reports of generated surveys, and checks each position,
+  frame, "placed from", loop and count against each laptop's journal. The lines that tell of each
+  event are checked on examples.
+- Which of several equally short chains is trusted, and that a loop visits no scan twice.
 - That contacts end, and that laptops come to hold the same entries despite lost messages and contacts
-  that are cut short.
-- Which of several equally short chains is trusted.
-- That a loop visits no scan twice.
-- Turning those rows and loops into lines of text, the "placed from" column, the counts in a heading,
-  and the lines that tell of each event. One test reads back what generated surveys print, and checks
-  it against each laptop's journal.
-- Reading scripts, the simulated radio, and `invent`.
+  that are cut short. Also that retractions are sent first.
+- Reading scripts and options, that each `link`, `retract`, `meet` and `faults` line is played as it's
+  written, which messages the radio loses, delays or repeats, and `invent`.
 
-Overflow is checked at run time. The disk is simulated in memory, and a save is taken to be all or
-nothing.
+Overflow is checked at run time, and so is that an event's laptops have joined, each just once. The
+disk is simulated in memory, and a save is taken to be all or nothing.
 
 ## The code
 
 Start with src/laptop.stet, which has the protocol, and src/layout.stet, which has the main claims.
+src/proofs/radio.stet says why a contact leaves two laptops with the same entries.
 A laptop reads its whole journal for each summary, so a run's time grows with links times contacts.
 10,000 scans and 5,000 contacts among five laptops take about 4 seconds.
