@@ -78,6 +78,22 @@ test "a retraction overtakes its link, and laptops that differ are shown apart" 
   })
 }
 
+test "a refused retraction doesn't change which link a later one withdraws" with scenarios {
+  input = """
+    laptops amal badr
+    link amal a b 1 0 0 0
+    meet amal badr for 3 {each("", "lose 3")}
+    retract badr amal:1
+    link badr c d 999 0 0 0
+    link badr c d 5 0 0 0
+    retract badr badr:2
+    """
+  with_tool(() => {
+    expect run_command("run", input: input).stdout.lines().last()
+      == "  d     5  0  0      0  c (badr:3)"
+  })
+}
+
 test "an invented script can be played" with scenarios {
   with_tool(() => {
     input = run_command("invent --laptops 2 --scans 5 --noise 0 --mistakes 0").stdout
