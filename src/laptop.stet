@@ -19,7 +19,7 @@ pub type Laptop {
   // anything that a person or a peer has seen.
   pub readonly name: Text,
   pub readonly journal: Journal,
-  authored: Size = 0,
+  pub readonly authored: Size = 0,  // How many ids it has given out.
 
   // These are in memory, and a crash clears them.
   pub readonly unsaved: List<Entry> = [],
@@ -51,11 +51,17 @@ spec fn Laptop.has_only_added(self, earlier: Laptop, added: EntryId) -> Bool {
     and every id, _ in @journal.entries { id == added or earlier.journal.entries.has(id) }
 }
 
+// Whether this is what it saved under the latest id that it gave out.
+pub spec fn Laptop.last_wrote(self, content: Content) -> Bool {
+  @authored > 0 and @journal.entries.get(EntryId { author: @name, number: @authored }) == content
+}
+
 pub fn Laptop.new(name: Str) -> Laptop { Laptop { name, journal: Journal.new() } }
 
 pub fn Laptop.record(edit self, measurement: Measurement) -> EntryId {
   // The link is saved under an id that this laptop hasn't used, and that no other name can use.
   claim result.author == @name and not (old @journal).entries.has(result)
+  claim result.number == @authored
   claim @journal.entries.get(result) == :link(measurement) and @has_only_added(old self, result)
 
   @append(:link(measurement))

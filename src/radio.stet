@@ -53,6 +53,7 @@ pub spec fn are_consistent(laptops: Laptops) -> Bool {
 // The laptop has lost nothing since `earlier`, and has gained only what the peer had.
 pub spec fn has_learned_from(laptop: Laptop, earlier: Laptop, peer: Laptop) -> Bool {
   laptop.name == earlier.name
+    and laptop.authored == earlier.authored
     and laptop.journal.includes(earlier.journal)
     and every id, content in laptop.journal.entries {
       earlier.journal.entries.get(id) == content or peer.journal.entries.get(id) == content

@@ -37,7 +37,22 @@ fn Simulation.new(settings: Settings) -> Simulation {
   Simulation { settings, radio: Radio(settings.seed) }
 }
 
+spec fn ids_taken(event: Event, name: Text) -> Int {
+  match event {
+    :link(author, _) | :retract(author, _) if author == name => 1
+    else => 0
+  }
+}
+
 fn Simulation.play(edit self, event: Event, print: fn(Str)) {
+  // A link's id follows from the script alone, whatever the radio does. Its number is the count of
+  // that laptop's `link` and `retract` events so far.
+  claim every name, laptop in @laptops {
+    laptop.authored == ((old @laptops).get(name)?.authored else 0) + ids_taken(event, name)
+  }
+
+  claim if event is :link(name, measurement) { @laptops[name].last_wrote(:link(measurement)) }
+
   claim if event is :sync { all_have_same_entries(@laptops) }
   claim if event is :show(name) { was_shown(name) }
   claim before print_layout(owners, shown, tolerance, _) {

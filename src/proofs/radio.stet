@@ -81,6 +81,7 @@ spec fn Station.has_heard(self, message: Message) -> Bool {
 // Since `earlier`, it has only gained unsaved entries and replies to send.
 spec fn Station.has_only_listened(self, earlier: Station) -> Bool {
   @laptop.name == earlier.laptop.name
+    and @laptop.authored == earlier.laptop.authored
     and identical(@laptop.journal, earlier.laptop.journal)
     and (every entry in earlier.laptop.unsaved { @laptop.unsaved.has(entry) })
     and (every entry: Entry {
