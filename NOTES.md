@@ -27,6 +27,7 @@
 5. Once a laptop has saved a retraction, it never uses that link again, even if the link arrives later.
 6. No crash or lost message destroys what a laptop has recorded or saved, or gives two entries one id.
 7. Two laptops that finish a contact with nothing lost hold the same links and retractions.
+8. A link's id follows from the script alone, so a `retract` line means the same link on every run.
 
 ## Other rules that a user would notice
 - Of equally short chains, the one whose ids come first is trusted, reading from the origin. Ids are
@@ -39,7 +40,8 @@
 - A miss is shown rounded up to a whole millimeter. One of exactly the tolerance isn't reported.
 - A retraction can't be undone, but the measurement can be recorded again as a new link.
 - A laptop refuses to retract a link that it doesn't have. The run says so and carries on, since that
-  can depend on which messages were lost. Retracting a link twice is harmless.
+  can depend on which messages were lost. It saves a blank entry in its place, which is sent and
+  counted like any other. Retracting a link twice is harmless.
 - Retractions are sent before links, and the two laptops in a contact take turns.
 - A laptop saves its own entries at once, and those that it receives whenever the radio is quiet or
   the contact ends. So a crash only loses something in a contact that's cut short.

@@ -53,7 +53,7 @@ option or a file that it can't read.
 |-|-|
 | `laptops NAME...` | These laptops join the survey. |
 | `link LAPTOP FROM TO X Y Z TURNS` | The laptop records that scan TO is at X, Y, Z millimeters along FROM's own axes, and is turned by TURNS quarter turns, from -3 to 3. Z is up, and one turn takes the x axis to the y axis. |
-| `retract LAPTOP LINK` | The laptop withdraws a link, whoever recorded it. A link's id is like `amal:3`, which is amal's third entry, counting both links and retractions. |
+| `retract LAPTOP LINK` | The laptop withdraws a link, whoever recorded it. A link's id is like `amal:3`, which is amal's third `link` or `retract` line, counting any retraction that was refused. |
 | `meet A B` | Two laptops swap entries by radio. Add `for N` to part them after N messages, `lose N` to lose the Nth, and `crash A` to crash A as they part, before it saves what has just come. |
 | `faults loss P delay P repeat P` | Sets the radio's chance of each fault, in percent. Those left out are 0. |
 | `sync` | All the laptops meet by cable, with no faults. |

@@ -15,7 +15,10 @@ pub EntryId is Shown {
 }
 
 pub data Measurement { from: Scan, to: Scan, offset: Offset }
-pub type Content = link(Measurement) | retraction(EntryId)
+
+// A blank only takes up its id. A gap would do that too, but would lengthen every later summary.
+pub type Content = link(Measurement) | retraction(EntryId) | blank
+
 pub data Entry { id: EntryId, content: Content }
 
 // A measurement together with the id of the entry that holds it.

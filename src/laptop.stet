@@ -67,7 +67,9 @@ pub fn Laptop.record(edit self, measurement: Measurement) -> EntryId {
   @append(:link(measurement))
 }
 
-// A laptop can retract any link that it has, whoever recorded it.
+// A laptop can retract any link that it has, whoever recorded it. Whether it has one can depend on
+// which messages were lost, so a refusal takes an id too, and later links get the same ids either
+// way.
 pub fn Laptop.retract(edit self, link: EntryId) -> EntryId {
   claim succeeds == ((old @journal).entries.get(link) is some(:link(_)))
   claim if succeeds {
@@ -78,9 +80,15 @@ pub fn Laptop.retract(edit self, link: EntryId) -> EntryId {
     @journal.entries.get(result) == :retraction(link) and @has_only_added(old self, result)
   }
 
-  claim if fails { identical(self, old self) }
+  claim if fails {
+    @last_wrote(:blank) and @has_only_added(old self, EntryId { author: @name, number: @authored })
+  }
 
-  if @journal.entries.get(link) is not some(:link(_)) { fail UnknownLink {} }
+  if @journal.entries.get(link) is not some(:link(_)) {
+    _ = @append(:blank)
+    fail UnknownLink {}
+  }
+
   @append(:retraction(link))
 }
 

@@ -94,6 +94,15 @@ test "a refused retraction doesn't change which link a later one withdraws" with
   })
 }
 
+test "a refused retraction is passed on as a blank, and withdraws nothing" with scenarios {
+  input = "laptops amal badr\nlink amal a b 1 0 0 0\nretract badr amal:1\nmeet amal badr"
+  with_tool(() => {
+    stdout = run_command("run --messages", input: input).stdout
+    expect stdout.contains("4. badr sends blank badr:1: delivered")
+    expect stdout.contains("== amal, badr: 2 scans in 1 group")
+  })
+}
+
 test "an invented script can be played" with scenarios {
   with_tool(() => {
     input = run_command("invent --laptops 2 --scans 5 --noise 0 --mistakes 0").stdout

@@ -26,6 +26,11 @@ spec fn all_have_same_entries(laptops: Laptops) -> Bool {
   }
 }
 
+// They're the same laptops, and none has given out an id since `earlier`.
+spec fn keeps_numbering(laptops: Laptops, earlier: Laptops) -> Bool {
+  every name: Text { laptops.get(name)?.authored == earlier.get(name)?.authored }
+}
+
 pub fn run(script: Script, settings: Settings, print: fn(Str)) {
   var simulation = Simulation(settings)
   for event in script.events { simulation.play(event, print) }
@@ -86,6 +91,8 @@ fn Simulation.play(edit self, event: Event, print: fn(Str)) {
 }
 
 fn Simulation.meet(edit self, contact: Contact, print: fn(Str)) {
+  claim keeps_numbering(@laptops, old @laptops)
+
   before = [contact.first, contact.second].map(name => (name, @entry_count(name)))
   prints_messages = @settings.prints_messages
   Tally { sent, lost } = @radio.connect(edit @laptops, contact, transmission => {
@@ -110,6 +117,7 @@ fn describe(message: Message) -> Text {
     :entry(entry) => match entry.content {
       :link(_) => "link {entry.id}"
       :retraction(link) => "retraction of {link}"
+      :blank => "blank {entry.id}"
     }
   }
 }
@@ -117,11 +125,13 @@ fn describe(message: Message) -> Text {
 // The first laptop collects every entry on its first round, and hands them out on its second.
 fn Simulation.sync(edit self) {
   claim all_have_same_entries(@laptops)
+  claim keeps_numbering(@laptops, old @laptops)
 
   names = @laptops.keys()
   first = names.first() else return
   for at, second in names[1..] {
     invariant every name: Text { @laptops.has(name) == names.has(name) }
+    invariant keeps_numbering(@laptops, old @laptops)
     invariant every name in names[..at + 1] {
       @laptops[first].journal.includes(@laptops[name].journal)
     }
@@ -132,6 +142,7 @@ fn Simulation.sync(edit self) {
   spec pooled = @laptops[first].journal
   for at, second in names[1..] {
     invariant every name: Text { @laptops.has(name) == names.has(name) }
+    invariant keeps_numbering(@laptops, old @laptops)
     invariant every name in names { pooled.includes(@laptops[name].journal) }
     invariant every name in names[..at + 1] { @laptops[name].journal.includes(pooled) }
 

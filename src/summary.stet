@@ -58,5 +58,5 @@ pub fn Summary.needs_from(self, journal: Journal) -> List<Entry> {
     if not @covers(id) { missing.push(Entry { id, content }) }
   }
 
-  missing.sorted_by(entry => entry.content is :link(_))
+  missing.sorted_by(entry => entry.content is not :retraction(_))
 }

@@ -15,3 +15,8 @@ test "a peer is sent just what it lacks, with retractions first" {
   fuller.add(retraction_entry(badr(2), amal(2)))
   expect summary.needs_from(fuller).map(entry => entry.id) == [badr(2), amal(2), badr(1)]
 }
+
+test "a blank doesn't hold up a retraction" {
+  fuller = journal_of([Entry { id: amal(1), content: :blank }, retraction_entry(amal(2), badr(1))])
+  expect Summary.of(Journal.new()).needs_from(fuller).map(entry => entry.id) == [amal(2), amal(1)]
+}
