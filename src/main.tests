@@ -103,6 +103,24 @@ test "a refused retraction is passed on as a blank, and withdraws nothing" with 
   })
 }
 
+test "an invisible character in a name can't hide a loop" with scenarios {
+  (hidden, code) = each(('\u{200b}', "200B"), ('\u{a0}', "00A0"))
+  input = "laptops amal\nlink amal door hall 1000 0 0 0\nlink amal door hall{hidden} 1900 0 0 0"
+  stderr = "scans: line 3: it has an invisible character, U+{code}\n"
+  with_tool(() => {
+    expect run_command("run", input: input) == CommandResult { exit_code: 1, stderr }
+  })
+}
+
+test "two ways of typing an accent can't hide a loop" with scenarios {
+  // The second pair has a shadda and a fatha, typed in either order.
+  (one, other) = each(("entr\u{e9}e", "entre\u{301}e"), ("ممر\u{651}\u{64e}", "ممر\u{64e}\u{651}"))
+  input = "laptops amal\nlink amal door {one} 1000 0 0 0\nlink amal door {other} 1900 0 0 0"
+  with_tool(() => {
+    expect run_command("run", input: input).stdout.contains("amal:2 misses by 900 mm")
+  })
+}
+
 test "an invented script can be played" with scenarios {
   with_tool(() => {
     input = run_command("invent --laptops 2 --scans 5 --noise 0 --mistakes 0").stdout
