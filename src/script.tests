@@ -1,3 +1,4 @@
+import unicode
 import ./samples { amal }
 
 fn parse(line: [u8]) -> List<Event> {
@@ -55,3 +56,43 @@ test refusal {
 
 expect parse("link amal a b 0 0 2147483648 0") fails BadLine { .. }
 expect parse("meet amal badr for") fails BadLine { .. }
+
+fn chars_with(properties: [Str]) -> Set<Char> {
+  var found = Set<Char>()
+  for property in properties {
+    ranges = unicode.property_ranges(property) else panic("Unicode has this property")
+    for range in ranges.chunks(2) {
+      for code in range[0]..=range[1] { found.add(Char.of(u32(code)) else continue) }
+    }
+  }
+
+  found
+}
+
+fn unseen_chars() -> Set<Char> {
+  chars_with(["Default_Ignorable_Code_Point", "White_Space", "Control"])
+}
+
+// Every place where a script can bring in a new name.
+fn lines_naming(name: Str) -> List<Text> {
+  ["laptops {name}", "link amal {name} b 0 0 0 0", "link amal a {name} 0 0 0 0"]
+}
+
+test "a name never holds a character that can't be seen" {
+  for c in unseen_chars() {
+    if c is ' ' | '\t' | '\n' | '\u{c}' | '\r' { continue }  // These end a word.
+    for line in lines_naming("hall{c}") { expect parse(line) fails BadLine { .. } }
+  }
+}
+
+test "a name can hold any character that can be seen, and it doesn't matter how it's encoded" {
+  visible = chars_with(["Letter", "Mark", "Number", "Punctuation", "Symbol"])
+  for c in visible.difference(unseen_chars()) {
+    if c == '#' { continue }
+    (name, respelled) = ("e{c}", unicode.nfd("e{c}"))
+    expect parse("laptops {name}") is [:join(read_as)] and unicode.nfd(read_as) == respelled
+    if name == respelled { continue }
+    expect lines_naming(name).map(line => parse(line))
+      == lines_naming(respelled).map(line => parse(line))
+  }
+}
