@@ -34,8 +34,9 @@
   ordered by author, and then by number.
 - Origins and trusted links are chosen afresh each time, so a new link can move a whole frame.
 - A scan whose links are all retracted is still shown, alone in its own frame.
-- Names are compared byte by byte, so `s10` comes before `s2`. A scan's name means the same scan on
-  every laptop. A name is one word, with no `#` or control character.
+- Names are put in Unicode's form NFC and then compared byte by byte, so `s10` comes before `s2`. A
+  scan's name means the same scan on every laptop. A name is one word, with no `#`, and no control or
+  invisible character. That rules out the zero-width joiners of some Persian words and emoji too.
 - A link joins two different scans, and each of its lengths fits in 32 bits (about 2,147 km).
 - A miss is shown rounded up to a whole millimeter. One of exactly the tolerance isn't reported.
 - A retraction can't be undone, but the measurement can be recorded again as a new link.

@@ -1,4 +1,5 @@
 // Reads the script of a survey, which has one event on each line. README.md describes the format.
+import unicode
 import ./geometry { Offset, Turns }
 import ./journal { EntryId, EntryNumber, Measurement }
 import ./radio { Contact, Faults, Percent }
@@ -34,11 +35,11 @@ pub fn Script.new() -> Script { Script { laptops: Set(), events: [] } }
 
 pub fn Script.add_line(edit self, line: [u8]) {
   text = line.cut('#').0.utf8() else fail BadLine { reason: "it isn't UTF-8" }
-  words = text.words().list()
-  if words.any(word => word.chars.any(c => c.is_unsafe_to_print())) {
-    fail BadLine { reason: "it has a control character" }
-  }
+  for word in text.words() { check_visible(word) }
 
+  // Keyboards differ in how they encode an accent, and that mustn't make two scans of one.
+  normalized = unicode.nfc(text)
+  words = normalized.words().list()
   first = words.first() else return
   keyword = Keyword.from_name(first)
     else fail unexpected(first, "one of: {Keyword.all.map(known => known.name).join(", ")}")
@@ -64,6 +65,16 @@ pub fn Script.add_line(edit self, line: [u8]) {
     (:sync, []) => @events.push(:sync)
     (:show, [name]) => @events.push(:show(@laptop(name)))
     else => fail keyword.misused()
+  }
+}
+
+// A character that can't be seen would make a second scan that prints just like the first.
+fn check_visible(word: Str) {
+  for c in word.chars {
+    if c.is_unsafe_to_print() { fail BadLine { reason: "it has a control character" } }
+    if c.is_space() or unicode.is_default_ignorable(c) {
+      fail BadLine { reason: "it has an invisible character, U+{Int(c).hex(4).upper_ascii()}" }
+    }
   }
 }
 
