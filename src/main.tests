@@ -121,6 +121,14 @@ test "two ways of typing an accent can't hide a loop" with scenarios {
   })
 }
 
+test "a carriage return can't hide a retraction in a comment" with scenarios {
+  input = "laptops amal\nlink amal a b 1 0 0 0  # wrong\rretract amal amal:1\n"
+  stderr = "scans: line 2: it has a line break that isn't LF or CR LF\n"
+  with_tool(() => {
+    expect run_command("run", input: input) == CommandResult { exit_code: 1, stderr }
+  })
+}
+
 test "an invented script can be played" with scenarios {
   with_tool(() => {
     input = run_command("invent --laptops 2 --scans 5 --noise 0 --mistakes 0").stdout
