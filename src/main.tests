@@ -129,6 +129,22 @@ test "a carriage return can't hide a retraction in a comment" with scenarios {
   })
 }
 
+test "whatever ends a line, the next one is played or the script is refused" with scenarios {
+  before = each("laptops amal", "faults", "# a remark", "laptops amal  # a remark")
+
+  // These are all the line breaks that Unicode has.
+  ending = each("\n", "\r\n", "\r", "\u{b}", "\u{c}", "\u{85}", "\u{2028}", "\u{2029}")
+  with_tool(() => {
+    outcome = run_command("run", input: "{before}{ending}sync\n")
+    if ending is "\n" | "\r\n" {
+      expect outcome.exit_code == 0 and outcome.stdout.starts_with("all laptops sync by cable\n")
+      expect outcome == run_command("run", input: "{before}\nsync\n")
+    } else {
+      expect outcome.exit_code == 1 and outcome.stdout == ""
+    }
+  })
+}
+
 test "an invented script can be played" with scenarios {
   with_tool(() => {
     input = run_command("invent --laptops 2 --scans 5 --noise 0 --mistakes 0").stdout
