@@ -59,7 +59,7 @@ option or a file that it can't read.
 | `sync` | All the laptops meet by cable, with no faults. |
 | `show LAPTOP` | Prints that laptop's positions, groups and loops now. |
 
-A `#` starts a comment.
+A `#` starts a comment. Lines end with LF or CR LF, and any other line break inside one is refused.
 
 ## What's proved
 

@@ -34,6 +34,11 @@ fn unexpected(word: Str, wanted: Str) -> BadLine { BadLine { reason: "`{word}` i
 pub fn Script.new() -> Script { Script { laptops: Set(), events: [] } }
 
 pub fn Script.add_line(edit self, line: [u8]) {
+  // What an editor shows as the next line would be taken for more names, or more of a comment.
+  if line.trim().utf8_lossy().chars.any(is_line_break) {
+    fail BadLine { reason: "it has a line break that isn't LF or CR LF" }
+  }
+
   text = line.cut('#').0.utf8() else fail BadLine { reason: "it isn't UTF-8" }
   for word in text.words() { check_visible(word) }
 
@@ -67,6 +72,8 @@ pub fn Script.add_line(edit self, line: [u8]) {
     else => fail keyword.misused()
   }
 }
+
+fn is_line_break(c: Char) -> Bool { c is '\n'..='\r' | '\u{85}' | '\u{2028}' | '\u{2029}' }
 
 // A character that can't be seen would make a second scan that prints just like the first.
 fn check_visible(word: Str) {

@@ -26,6 +26,12 @@ test "reads each kind of line" {
   expect parse("# show carla").is_empty() and parse("").is_empty()
 }
 
+test "a comment can be in any encoding, and a stray break at either end of a line is harmless" {
+  expect parse(concat(["sync # ", [0x85, 0xe9]])) == [:sync]
+  expect parse("sync # \u{200f}\u{a0}") == [:sync]
+  expect parse("\u{c}sync\r") == [:sync]
+}
+
 fn refusal(line: [u8]) -> Text {
   _ = parse(line) catch bad { return bad.reason }
   "accepted"
