@@ -96,6 +96,15 @@ Laptops and contacts:
   either had. That holds after any earlier events, with late and repeated messages, and if a laptop
   crashes as they part. After a `sync`, all the laptops have the same entries.
 
+Scripts, once they've been read:
+
+- Every event is played once, in order, and then comes the final report.
+- A `link` saves its measurement under an id that follows from the script alone, whatever the radio does.
+- A `retract` saves a retraction of the link that it names if the laptop has that link, and otherwise
+  a blank.
+- A `meet` runs the contact that it describes, in which only the laptops that it says to crash can
+  crash. A `faults` sets the radio's chances, and no other event changes them.
+
 Reports:
 
 - A report goes through every scan, under its own frame and no other, and through every reported link
@@ -113,8 +122,9 @@ Reports:
 - Which of several equally short chains is trusted, and that a loop visits no scan twice.
 - That contacts end, and that laptops come to hold the same entries despite lost messages and contacts
   that are cut short. Also that retractions are sent first.
-- Reading scripts and options, that each `link`, `retract`, `meet` and `faults` line is played as it's
-  written, which messages the radio loses, delays or repeats, and `invent`.
+- Which messages the radio loses, delays or repeats, that `for` cuts a contact short at the right
+  message, and that `crash` does crash its laptop.
+- Reading scripts and options, and `invent`. Names are tried with every visible and invisible character.
 
 Overflow is checked at run time, and so is that an event's laptops have joined, each just once. The
 disk is simulated in memory, and a save is taken to be all or nothing.

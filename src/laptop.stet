@@ -73,7 +73,7 @@ pub fn Laptop.record(edit self, measurement: Measurement) -> EntryId {
 pub fn Laptop.retract(edit self, link: EntryId) -> EntryId {
   claim succeeds == ((old @journal).entries.get(link) is some(:link(_)))
   claim if succeeds {
-    result.author == @name and not (old @journal).entries.has(result)
+    result.author == @name and result.number == @authored and not (old @journal).entries.has(result)
   }
 
   claim if succeeds {

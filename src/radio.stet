@@ -99,6 +99,15 @@ pub fn Radio.connect(
     have_same_entries(laptops[contact.first], laptops[contact.second])
   }
 
+  // Even if it's cut short, a laptop that doesn't crash saves what it has received.
+  claim before Laptop.crash(laptop) { contact.crashing.has(laptop.name) }
+  claim every name in [contact.first, contact.second] {
+    contact.crashing.has(name)
+      or any Laptop.end_contact(parting) returned _ {
+        parting.name == name and laptops[name].has_saved(parting)
+      }
+  }
+
   claim @faults == old @faults
   claim if @faults.loss == 0 and contact.lost.is_empty() { result.lost == 0 }
 

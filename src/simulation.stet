@@ -32,6 +32,14 @@ spec fn keeps_numbering(laptops: Laptops, earlier: Laptops) -> Bool {
 }
 
 pub fn run(script: Script, settings: Settings, print: fn(Str)) {
+  // Every event is played once, in order, and then comes the final report.
+  claim before Simulation.play(_, event, _) {
+    script.events.get(Simulation.play.calls.size) == event
+  }
+
+  claim before Simulation.show_all(_, _) { Simulation.play.calls.size == script.events.size }
+  claim Simulation.show_all returned _
+
   var simulation = Simulation(settings)
   for event in script.events { simulation.play(event, print) }
   print("end of script")
@@ -56,8 +64,15 @@ fn Simulation.play(edit self, event: Event, print: fn(Str)) {
     laptop.authored == ((old @laptops).get(name)?.authored else 0) + ids_taken(event, name)
   }
 
+  // Each event is played as it's written.
   claim if event is :link(name, measurement) { @laptops[name].last_wrote(:link(measurement)) }
+  claim if event is :retract(name, link) {
+    had_link = (old @laptops)[name].journal.entries.get(link) is some(:link(_))
+    @laptops[name].last_wrote(if had_link { :retraction(link) } else { :blank })
+  }
 
+  claim if event is :meet(contact) { Radio.connect(contact: contact) returned _ }
+  claim @radio.faults == if event is :faults(faults) { faults } else { old @radio.faults }
   claim if event is :sync { all_have_same_entries(@laptops) }
   claim if event is :show(name) { was_shown(name) }
   claim before print_layout(owners, shown, tolerance, _) {
@@ -92,6 +107,7 @@ fn Simulation.play(edit self, event: Event, print: fn(Str)) {
 
 fn Simulation.meet(edit self, contact: Contact, print: fn(Str)) {
   claim keeps_numbering(@laptops, old @laptops)
+  claim Radio.connect(contact: contact) returned _ and @radio.faults == old @radio.faults
 
   before = [contact.first, contact.second].map(name => (name, @entry_count(name)))
   prints_messages = @settings.prints_messages
