@@ -168,6 +168,16 @@ test "both give up if every message is lost" {
   expect held(laptops) == [3, 1]
 }
 
+test "each fault's chance applies to the messages that the faults before it spared" {
+  var laptops = laptops_with(4000, 4000)
+  faults = Faults { loss: 20, delay: 50, repeat: 25 }
+  log = meet(edit laptops, Contact { ..full_contact, length: 4000 }, faults)
+  for (fate, percent) in [(Fate.lost, 20), (:delayed, 40), (:repeated, 10), (:delivered, 30)] {
+    // The margin is at least three standard deviations.
+    expect (log.count(sent => sent.1 == fate) - percent * 40).abs() <= 100
+  }
+}
+
 test "enough brief, faulty contacts carry everything across" (seed: u16) {
   var laptops = laptops_with(8, 8)
   for round in 0..200 {
