@@ -1,12 +1,20 @@
 # Notes
 
 ## Open questions about the spec
+- **Should a laptop pass on a link that it knows is retracted?** It does, after the retraction. If the
+  retraction is lost or delayed and the contact ends, the peer joins scans by that link until a later
+  contact. The alternative is to hold the link back until the peer has the retraction, which takes
+  another round of messages.
+- **Are `Hall` and `hall` one scan?** They're two, and so are names with look-alike letters from
+  different alphabets, or Arabic names with and without vowel marks. Like any misspelling, that can hide
+  a loop. The alternative is to declare scans, as laptops are, and refuse other names.
 - **Which links are trusted?** The spec only asks that all laptops choose the same ones. Each link
   adds error, so a scan is placed by the shortest chain from its frame's origin. A wrong link can
   therefore be trusted. So a report names the whole loop, and people decide what to retract.
 - **Do "the same links" include retracted ones?** They're taken not to. A laptop that never received
   a retracted link places every scan as the others do, but doesn't list a scan that only that link
-  names. The others show that scan alone in its own frame, so the two are printed apart.
+  names. The others show that scan alone in its own frame, so the two are printed apart. The
+  alternative is for every laptop to leave out the scans that have no remaining link.
 - **Which way can a scan turn?** Scanners are taken to be level, so quarter turns are about the
   vertical axis alone.
 - **What does the tolerance measure?** The straight-line distance by which a loop fails to close,
@@ -38,6 +46,8 @@
   scan's name means the same scan on every laptop. A name is one word, with no `#`, and no control or
   invisible character. That rules out the zero-width joiners of some Persian words and emoji too.
 - A link joins two different scans, and each of its lengths fits in 32 bits (about 2,147 km).
+- If a line repeats `for`, `loss`, `delay` or `repeat`, the last one counts.
+- A delayed message is dropped if its contact is cut short before it arrives, but isn't counted as lost.
 - A miss is shown rounded up to a whole millimeter. One of exactly the tolerance isn't reported.
 - A retraction can't be undone, but the measurement can be recorded again as a new link.
 - A laptop refuses to retract a link that it doesn't have. The run says so and carries on, since that

@@ -44,8 +44,8 @@ ends with:
 A frame's origin is its first scan by name, and each other scan is placed by the shortest chain of
 links from there. Those are the trusted links. Any link of a reported loop may be the wrong one.
 
-It exits with 0 even if loops disagree, with 1 for a mistake in the script, and with 2 for a wrong
-option or a file that it can't read.
+It exits with 0 even if loops disagree, with 1 for a mistake in the script, with 2 for a wrong
+option or a file that it can't read, and with 101 if it can't write its output.
 
 ## Scripts
 

@@ -40,7 +40,7 @@ pub fn Summary.covers(self, id: EntryId) -> Bool {
 }
 
 // The journal's entries that this summary lacks. Retractions come first, so that a contact that's
-// cut short doesn't pass on a link and leave its retraction behind.
+// cut short only passes on a link without its retraction if that was lost or delayed.
 pub fn Summary.needs_from(self, journal: Journal) -> List<Entry> {
   claim every entry: Entry {
     result.has(entry) == (journal.entries.get(entry.id) == entry.content and not @covers(entry.id))
