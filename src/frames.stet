@@ -218,8 +218,10 @@ fn add_frame(edit placed: Placements, origin: Scan, links: [Link], touching: Lin
   placed[origin] = Placement { origin }
   var reached: List<Scan> = [origin], done: Size = 0
   while done < reached.size {
-    // Only this frame grows, and nothing that's placed ever moves.
+    // Only this frame grows.
     invariant every scan in reached { placed.get(scan)?.origin == origin }
+
+    // Nothing that's placed ever moves.
     invariant has_grown_from(placed, old placed, origin, links)
     invariant follows_links(placed, links) and is_open_only_at(placed, links, reached[done..])
     invariant has_no_shortcuts(placed, links) and is_queue(placed, reached, done)

@@ -105,10 +105,6 @@ proof fn stay_consistent(before: Laptops, after: Laptops, a: Text, b: Text) {
 
   claim are_consistent(after)
 
-  prove every name, laptop in before {
-    after.has(name) and after[name].journal.includes(laptop.journal)
-  }
-
   prove every _, laptop in after {
     every id, content in laptop.journal.entries {
       before.has(id.author) and before[id.author].journal.entries.get(id) == content
