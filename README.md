@@ -124,7 +124,8 @@ Reports:
   that are cut short. Also that retractions are sent first.
 - Which messages the radio loses, delays or repeats, that `for` cuts a contact short at the right
   message, and that `crash` does crash its laptop.
-- Reading scripts and options, and `invent`. Names are tried with every visible and invisible character.
+- Reading scripts and options, and `invent`. Names are tried with each of Unicode's letters, marks,
+  numbers, punctuation marks, symbols and invisible characters.
 
 Overflow is checked at run time, and so is that an event's laptops have joined, each just once. The
 disk is simulated in memory, and a save is taken to be all or nothing.
