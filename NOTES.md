@@ -1,28 +1,7 @@
 # Notes
 
 ## Open questions about the spec
-- **Should a laptop pass on a link that it knows is retracted?** It does, after the retraction. If the
-  retraction is lost or delayed and the contact ends, the peer joins scans by that link until a later
-  contact. The alternative is to hold the link back until the peer has the retraction, which takes
-  another round of messages.
-- **Are `Hall` and `hall` one scan?** They're two, and so are names with look-alike letters from
-  different alphabets, or Arabic names with and without vowel marks. Like any misspelling, that can hide
-  a loop. The alternative is to declare scans, as laptops are, and refuse other names.
-- **Which links are trusted?** The spec only asks that all laptops choose the same ones. Each link
-  adds error, so a scan is placed by the shortest chain from its frame's origin. A wrong link can
-  therefore be trusted. So a report names the whole loop, and people decide what to retract.
-- **Do "the same links" include retracted ones?** They're taken not to. A laptop that never received
-  a retracted link places every scan as the others do, but doesn't list a scan that only that link
-  names. The others show that scan alone in its own frame, so the two are printed apart. The
-  alternative is for every laptop to leave out the scans that have no remaining link.
-- **Which way can a scan turn?** Scanners are taken to be level, so quarter turns are about the
-  vertical axis alone.
-- **What does the tolerance measure?** The straight-line distance by which a loop fails to close,
-  however long the loop is. A loop that ends up facing the wrong way exceeds every tolerance.
-- **Which loops are checked?** The one that each unused link closes with trusted links. Two unused
-  links that miss by 8 mm in opposite directions both pass a tolerance of 10 mm.
-- **What does a crash destroy?** Memory, but not the disk. A laptop that lost its disk would have to
-  come back under a new name, or it would use its entries' ids again.
+None. The owner has settled the earlier ones, and they're among the rules below.
 
 ## Rules that must always hold
 1. Laptops with the same remaining links show exactly the same positions, whatever order those
@@ -36,8 +15,40 @@
 6. No crash or lost message destroys what a laptop has recorded or saved, or gives two entries one id.
 7. Two laptops that finish a contact with nothing lost hold the same links and retractions.
 8. A link's id follows from the script alone, so a `retract` line means the same link on every run.
+9. An audit lists a link as unchecked if, and only if, retracting it would split its group.
+10. Every reported loop is in exactly one of an audit's tasks, and every task lists a link. If all the
+    remaining links but one agree exactly, there's at most one task, and it lists the odd link out.
+11. Laptops with the same remaining links give the same audit, but for their names.
+12. An audit changes nothing.
 
 ## Other rules that a user would notice
+The owner has settled these:
+
+- A laptop passes on a link that it knows is retracted, after the retraction. If the retraction is lost
+  or delayed and the contact ends, the peer joins scans by that link until a later contact.
+- Scans aren't declared. `Hall` and `hall` are two scans, and so are names with look-alike letters from
+  different alphabets, or Arabic names with and without vowel marks. Like any misspelling, that can
+  hide a loop.
+- Each link adds error, so a scan is placed by the shortest chain from its frame's origin, even if that
+  trusts a wrong link. A report names the whole loop, and people decide what to retract.
+- "The same links" don't include retracted ones. A laptop that never received a retracted link places
+  every scan as the others do, but doesn't list a scan that only that link names. The others show that
+  scan alone in its own frame, so the two are printed apart.
+- Scanners are level, so quarter turns are about the vertical axis alone.
+- The tolerance limits the straight-line distance by which a loop fails to close, however long the loop
+  is. A loop that ends up facing the wrong way exceeds every tolerance.
+- The only loops that are checked are those that one unused link closes with trusted links. Two unused
+  links that miss by 8 mm in opposite directions both pass a tolerance of 10 mm.
+- A crash destroys memory, but not the disk. A laptop that lost its disk would have to come back under
+  a new name, or it would use its entries' ids again.
+
+The rest:
+
+- An audit's heading is always printed, and counts every link in doubt, even one that no task lists.
+- A task's closing links, and its links, are each in order of id. So are unchecked links that hold
+  equally many scans. "From" and "to" are as they were recorded.
+- `--audit` doesn't affect `show`. Laptops that are printed apart get an audit each, even if those are
+  the same.
 - Of equally short chains, the one whose ids come first is trusted, reading from the origin. Ids are
   ordered by author, and then by number.
 - Origins and trusted links are chosen afresh each time, so a new link can move a whole frame.
