@@ -142,6 +142,16 @@ pub spec fn Layout.trusts(self, link: Link) -> Bool {
   @placements.get(link.from)?.via == link or @placements.get(link.to)?.via == link
 }
 
+// The unused links whose loops aren't reported.
+pub fn Layout.passing_links(self) -> List<Link> {
+  reported = Set.of(@conflicts.map(conflict => copy conflict.link))
+  @links.filter(link => {
+    @placements[link.from].via != link
+      and @placements[link.to].via != link
+      and not reported.has(link)
+  })
+}
+
 // The loop that an unused link closes, in walking order: that link, and then the trusted links that
 // lead from its `to` scan back to its `from` scan.
 pub fn Layout.loop_closed_by(self, unused: Link) -> List<Link> {
