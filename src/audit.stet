@@ -3,22 +3,23 @@
 import ./frames { Placements }
 import ./journal { Link, Scan }
 import ./layout { Layout }
+import ./worklist { Suspect, Task, choose_tasks }
 
 // Retracting the link would split its group, and the smaller part would have `holds` scans.
 pub data Unchecked { link: Link, holds: Size }
 
-pub data Audit { cleared: Size, in_doubt: Size, unchecked: List<Unchecked> }
+pub data Audit { cleared: Size, in_doubt: Size, tasks: List<Task>, unchecked: List<Unchecked> }
 
 pub fn Audit.of(layout: Layout) -> Audit {
   on_passing_loop = cleared_links(layout)
   reported = reported_loops_by_link(layout)
   sizes = branch_sizes(layout.placements)
-  var cleared = 0, in_doubt = 0, unchecked = List<Unchecked>()
+  var cleared = 0, suspects = List<Suspect>(), unchecked = List<Unchecked>()
   for link in layout.links {
     if on_passing_loop.has(link) {
       cleared += 1
-    } else if reported.has(link) {
-      in_doubt += 1
+    } else if reported.get(link) is some(loops) {
+      suspects.push(Suspect { link, loops })
     } else {
       branch = min(sizes[link.from], sizes[link.to])
       group = sizes[layout.placements[link.from].origin]
@@ -27,7 +28,8 @@ pub fn Audit.of(layout: Layout) -> Audit {
   }
 
   // The links are in order of id, and the sort keeps ties in that order.
-  Audit { cleared, in_doubt, unchecked: unchecked.sorted_by(listed => -listed.holds) }
+  unchecked.sort_by_int(listed => -listed.holds)
+  Audit { cleared, in_doubt: suspects.size, tasks: choose_tasks(suspects), unchecked }
 }
 
 fn cleared_links(layout: Layout) -> Set<Link> {
@@ -36,7 +38,6 @@ fn cleared_links(layout: Layout) -> Set<Link> {
   cleared
 }
 
-// A loop is named by its position among the layout's conflicts.
 fn reported_loops_by_link(layout: Layout) -> Map<Link, List<Size>> {
   var reported = Map<Link, List<Size>>()
   for at, conflict in layout.conflicts {

@@ -67,7 +67,26 @@ fn model_audit(entries: [Entry], tolerance: Int) -> Audit {
   cleared = layout.links.filter(link => passing.any(path => path.has(link)))
   in_doubt =
     layout.links.filter(link => not cleared.has(link) and reported.any(path => path.has(link)))
-  Audit { cleared: cleared.size, in_doubt: in_doubt.size, unchecked: splitting_links(entries) }
+  Audit {
+    cleared: cleared.size,
+    in_doubt: in_doubt.size,
+    tasks: model_tasks(reported, in_doubt),
+    unchecked: splitting_links(entries),
+  }
+}
+
+fn model_tasks(reported: [List<Link>], in_doubt: [Link]) -> List<Task> {
+  var waiting = List.filled_by(reported.size, at => Size(at)), tasks = List<Task>()
+  while not waiting.is_empty() {
+    best = in_doubt.min_by(link => (-waiting.count(at => reported[at].has(link)), link.id))
+      else panic("a reported loop has a link in doubt")
+    loops = waiting.filter(at => reported[at].has(best))
+    links = in_doubt.filter(link => loops.all(at => reported[at].has(link)))
+    waiting.retain(at => not loops.has(at))
+    tasks.push(Task { loops, links })
+  }
+
+  tasks
 }
 
 test "matches a simple model, with retractions" (moves: List<Move>) {
@@ -78,6 +97,17 @@ test "matches a simple model, with retractions" (moves: List<Move>) {
 test "matches a simple model, with several wrong links" (seed: u32) {
   entries = flawed_survey(Int(seed) * 8 + each(0..8))
   expect audit_of(entries, 10) == model_audit(entries, 10)
+}
+
+test "if one link is wrong, there's at most one task, and it lists that link" (seed: u32) {
+  var rng = random.new(seed)
+  perfect = perfect_survey(edit rng)
+  for at, odd in perfect {
+    var entries = copy perfect
+    spoil(edit entries[at], edit rng)
+    tasks = audit_of(entries, 10).tasks
+    expect tasks.size <= 1 and tasks.all(task => task.links.any(link => link.id == odd.id))
+  }
 }
 
 test "a loop that passes clears a link that's also on a reported one" {
