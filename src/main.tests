@@ -164,3 +164,152 @@ test "an empty survey, and each exit code" with scenarios {
     expect run_command("run tomb --tolerance -1").exit_code == 2
   })
 }
+
+test "an audit finds a wrong link that's trusted, and clears its replacement" with scenarios {
+  input = """
+    laptops amal
+    # amal:1 is wrong and trusted, so it heads no reported loop.
+    link amal door hall 4900 0 0 0
+    link amal door stair 0 3000 0 0
+    link amal stair hall 4000 -3000 0 0
+    link amal door well 0 -3000 0 0
+    link amal well hall 4000 3000 0 0
+    audit amal
+    retract amal amal:1
+    link amal door hall 4000 0 0 0
+    audit amal
+    """
+  stdout = """
+    amal records amal:1, from door to hall
+    amal records amal:2, from door to stair
+    amal records amal:3, from stair to hall
+    amal records amal:4, from door to well
+    amal records amal:5, from well to hall
+    == audit of amal: 5 links, 0 cleared, 5 in doubt, 0 unchecked
+    measure again, for 2 loops closed by amal:3, amal:5
+      amal:1, from door to hall
+    amal retracts amal:1
+    amal records amal:7, from door to hall
+    == audit of amal: 5 links, 5 cleared, 0 in doubt, 0 unchecked
+    end of script
+    == amal: 4 scans in 1 group, 0 loops over 10 mm
+    frame of door
+      scan      x      y  z  turns  placed from
+      door      0      0  0      0  -
+      hall   4000      0  0      0  door (amal:7)
+      stair     0   3000  0      0  door (amal:2)
+      well      0  -3000  0      0  door (amal:4)
+
+    """
+  with_tool(() => {
+    expect run_command("run", input: input) == CommandResult { stdout }
+  })
+}
+
+test "a loop with two wrong links is in just one task" with scenarios {
+  input = """
+    laptops t
+    # t:1 and t:5 are wrong, and the loop that t:6 closes has both.
+    link t a b 1500 0 0 0
+    link t a b 1000 0 0 0
+    link t b a -1000 0 0 0
+    link t a d 0 0 1000 0
+    link t a c 0 1300 0 0
+    link t b c -1000 1000 0 0
+    link t d c 0 1000 -1000 0
+    link t a d 0 0 1002 0
+    audit t
+    """
+  stdout = """
+    t records t:1, from a to b
+    t records t:2, from a to b
+    t records t:3, from b to a
+    t records t:4, from a to d
+    t records t:5, from a to c
+    t records t:6, from b to c
+    t records t:7, from d to c
+    t records t:8, from a to d
+    == audit of t: 8 links, 2 cleared, 6 in doubt, 0 unchecked
+    measure again, for 3 loops closed by t:2, t:3, t:6
+      t:1, from a to b
+    measure again, for 1 loop closed by t:7
+      t:5, from a to c
+      t:7, from d to c
+    end of script
+    == t: 4 scans in 1 group, 4 loops over 10 mm
+    frame of a
+      scan     x     y     z  turns  placed from
+      a        0     0     0      0  -
+      b     1500     0     0      0  a (t:1)
+      c        0  1300     0      0  a (t:5)
+      d        0     0  1000      0  a (t:4)
+    loop closed by t:2 misses by 500 mm
+      a (t:2) b (t:1) a
+    loop closed by t:3 misses by 500 mm
+      b (t:3) a (t:1) b
+    loop closed by t:6 misses by 584 mm
+      b (t:6) c (t:5) a (t:1) b
+    loop closed by t:7 misses by 300 mm
+      d (t:7) c (t:5) a (t:4) d
+
+    """
+  with_tool(() => {
+    expect run_command("run", input: input) == CommandResult { stdout }
+  })
+}
+
+test "unchecked links come in order of what they hold, and then of id" with scenarios {
+  input = """
+    laptops t2 t10
+    link t2 annex hall 1000 0 0 0
+    link t2 hall well 1000 0 0 0
+    link t2 stair well -1000 0 0 0
+    link t2 stair crypt 1000 0 0 0
+    link t2 crypt niche 0 1000 0 0
+    link t2 stair niche 1000 1000 0 0
+    link t10 shaft pit 0 0 -2000 0
+    sync
+    audit t10
+    """
+  stdout = """
+    t2 records t2:1, from annex to hall
+    t2 records t2:2, from hall to well
+    t2 records t2:3, from stair to well
+    t2 records t2:4, from stair to crypt
+    t2 records t2:5, from crypt to niche
+    t2 records t2:6, from stair to niche
+    t10 records t10:1, from shaft to pit
+    all laptops sync by cable
+    == audit of t10: 7 links, 3 cleared, 0 in doubt, 4 unchecked
+    unchecked t2:3, from stair to well, holds 3 scans
+    unchecked t2:2, from hall to well, holds 2 scans
+    unchecked t10:1, from shaft to pit, holds 1 scan
+    unchecked t2:1, from annex to hall, holds 1 scan
+    end of script
+    == t2, t10: 8 scans in 2 unconnected groups, 0 loops over 10 mm
+    frame of annex
+      scan      x     y  z  turns  placed from
+      annex     0     0  0      0  -
+      crypt  4000     0  0      0  stair (t2:4)
+      hall   1000     0  0      0  annex (t2:1)
+      niche  4000  1000  0      0  stair (t2:6)
+      stair  3000     0  0      0  well (t2:3)
+      well   2000     0  0      0  hall (t2:2)
+    frame of pit
+      scan   x  y     z  turns  placed from
+      pit    0  0     0      0  -
+      shaft  0  0  2000      0  pit (t10:1)
+
+    """
+  with_tool(() => {
+    expect run_command("run", input: input) == CommandResult { stdout }
+  })
+}
+
+test "an audit of an unknown laptop is refused" with scenarios {
+  input = "laptops amal\nlink amal door hall 4000 0 0 0\naudit badr\n"
+  stderr = "scans: line 3: `badr` isn't on an earlier `laptops` line\n"
+  with_tool(() => {
+    expect run_command("run", input: input) == CommandResult { exit_code: 1, stderr }
+  })
+}

@@ -1,8 +1,11 @@
-// Shows a layout as text. It's printed as it's made, since a large survey can have many long loops.
+// Shows a layout, or its audit, as text. It's printed as it's made, since a large survey can have
+// many long loops.
 import unicode
+import ./audit { Audit, Unchecked }
 import ./geometry { Distance, Miss, Pose }
-import ./journal { Scan }
+import ./journal { Link, Scan }
 import ./layout { Conflict, Layout }
+import ./worklist { Task }
 
 // `owners` are the laptops that have this layout.
 pub fn print_layout(owners: [Text], layout: Layout, tolerance: Distance, print: fn(Str)) {
@@ -98,3 +101,30 @@ fn describe_loop(layout: Layout, conflict: Conflict) -> Text {
 
   text
 }
+
+pub fn print_audit(owners: [Text], layout: Layout, print: fn(Str)) {
+  Audit { cleared, in_doubt, tasks, unchecked } = Audit.of(layout)
+  counts = [
+    layout.links.size.with_noun("link", "links"),
+    "{cleared.with_commas()} cleared",
+    "{in_doubt.with_commas()} in doubt",
+    "{unchecked.size.with_commas()} unchecked",
+  ]
+  print("== audit of {owners.join(", ")}: {counts.join(", ")}")
+  for task in tasks { print_task(layout, task, print) }
+  for listed in unchecked { print_unchecked(listed, print) }
+}
+
+fn print_task(layout: Layout, task: Task, print: fn(Str)) {
+  closing = task.loops.map(at => "{layout.conflicts[at].link.id}")
+  print(
+    "measure again, for {closing.size.with_noun("loop", "loops")} closed by {closing.join(", ")}"
+  )
+  for link in task.links { print("  {describe_link(link)}") }
+}
+
+fn print_unchecked(listed: Unchecked, print: fn(Str)) {
+  print("unchecked {describe_link(listed.link)}, holds {listed.holds.with_noun("scan", "scans")}")
+}
+
+fn describe_link(link: Link) -> Text { "{link.id}, from {link.from} to {link.to}" }

@@ -12,6 +12,7 @@ pub type Event =
   | faults(Faults)
   | sync
   | show(laptop: Text)
+  | audit(laptop: Text)
 
 // An event only names laptops that have joined by then.
 pub type Script { laptops: Set<Text>, pub readonly events: List<Event> }
@@ -26,6 +27,7 @@ table Keyword | usage: Str {
   faults      | "faults [loss PERCENT] [delay PERCENT] [repeat PERCENT]"
   sync        | "sync"
   show        | "show LAPTOP"
+  audit       | "audit LAPTOP"
 }
 
 fn Keyword.misused(self) -> BadLine { BadLine { reason: "expected `{@usage}`" } }
@@ -69,6 +71,7 @@ pub fn Script.add_line(edit self, line: [u8]) {
     (:faults, options) => @events.push(:faults(parse_faults(options)))
     (:sync, []) => @events.push(:sync)
     (:show, [name]) => @events.push(:show(@laptop(name)))
+    (:audit, [name]) => @events.push(:audit(@laptop(name)))
     else => fail keyword.misused()
   }
 }

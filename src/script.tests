@@ -23,6 +23,7 @@ test "reads each kind of line" {
   expect parse("faults") == [:faults(Faults {})]
   expect parse("\tsync  # back at camp") == [:sync]
   expect parse("show carla") == [:show("carla")]
+  expect parse("audit carla") == [:audit("carla")]
   expect parse("# show carla").is_empty() and parse("").is_empty()
 }
 
@@ -38,10 +39,13 @@ fn refusal(line: [u8]) -> Text {
 }
 
 test refusal {
-  "dig"                        => "`dig` isn't one of: laptops, link, retract, meet, faults, sync, show"
+  "dig"                        => "`dig` isn't one of: laptops, link, retract, meet, faults, sync, show, audit"
   "laptops"                    => "expected `laptops NAME...`"
   "laptops dina amal"          => "there's already a laptop called `amal`"
   "show dina"                  => "`dina` isn't on an earlier `laptops` line"
+  "audit dina"                 => "`dina` isn't on an earlier `laptops` line"
+  "audit"                      => "expected `audit LAPTOP`"
+  "audit amal badr"            => "expected `audit LAPTOP`"
   "link amal a b 1 2 3"        => "expected `link LAPTOP FROM TO X Y Z TURNS`"
   "link amal a a 0 0 0 0"      => "a link needs two different scans"
   "link amal a b 1.5 0 0 0"    => "`1.5` isn't a whole number of millimeters that fits in 32 bits"

@@ -3,7 +3,7 @@ import ./geometry { Distance }
 import ./laptop { Laptop, Message }
 import ./layout { Layout }
 import ./radio { Contact, Laptops, Radio, Tally, are_consistent, have_same_entries }
-import ./report { print_layout }
+import ./report { print_audit, print_layout }
 import ./script { Event, Script }
 
 pub data Settings { tolerance: Distance, seed: Int, prints_messages: Bool }
@@ -102,6 +102,7 @@ fn Simulation.play(edit self, event: Event, print: fn(Str)) {
       print("all laptops sync by cable")
     }
     :show(name) => print_layout([name], @layout(name), @settings.tolerance, print)
+    :audit(name) => print_audit([name], @layout(name), print)
   }
 }
 
