@@ -18,6 +18,7 @@ data Run {
   tolerance: Distance = 10,  // report loops that miss by more than this
   seed: Int = 1,             // decides which messages are lost, delayed or repeated
   messages: Bool,            // print every message that's sent by radio
+  audit: Bool,               // end with which links to measure again, and which nothing checks
 }
 
 Command is cli.Cli
@@ -36,8 +37,8 @@ fn run(options: Run) -> u8 {
     }
   }
 
-  Run { tolerance, seed, messages, .. } = options
-  settings = Settings { tolerance, seed, prints_messages: messages }
+  Run { tolerance, seed, messages, audit, .. } = options
+  settings = Settings { tolerance, seed, prints_messages: messages, prints_audits: audit }
   simulation.run(survey, settings, line => Console.print(line))
   0
 }

@@ -313,3 +313,163 @@ test "an audit of an unknown laptop is refused" with scenarios {
     expect run_command("run", input: input) == CommandResult { exit_code: 1, stderr }
   })
 }
+
+test "--audit names the laptops that are shown together" with scenarios {
+  input = """
+    laptops amal badr
+    link amal door hall 4000 0 -500 1
+    link amal hall well 1000 0 0 0
+    link badr door well 4030 1040 -500 1
+    link badr well crypt 0 0 -3000 0
+    meet amal badr
+    """
+  stdout = """
+    amal records amal:1, from door to hall
+    amal records amal:2, from hall to well
+    badr records badr:1, from door to well
+    badr records badr:2, from well to crypt
+    amal meets badr: 10 sent, 0 lost, amal gains 2, badr gains 2
+    end of script
+    == amal, badr: 4 scans in 1 group, 1 loop over 10 mm
+    frame of crypt
+      scan       x     y     z  turns  placed from
+      crypt      0     0     0      0  -
+      door   -1040  4030  3500      3  well (badr:1)
+      hall   -1000     0  3000      0  well (amal:2)
+      well       0     0  3000      0  crypt (badr:2)
+    loop closed by amal:1 misses by 50 mm
+      door (amal:1) hall (amal:2) well (badr:1) door
+    == audit of amal, badr: 4 links, 0 cleared, 3 in doubt, 1 unchecked
+    measure again, for 1 loop closed by amal:1
+      amal:1, from door to hall
+      amal:2, from hall to well
+      badr:1, from door to well
+    unchecked badr:2, from well to crypt, holds 1 scan
+
+    """
+  with_tool(() => {
+    expect run_command("run --audit", input: input) == CommandResult { stdout }
+  })
+}
+
+test "--audit follows each block of the final report, and not `show`" with scenarios {
+  input = """
+    laptops amal badr carla
+    link amal door hall 4000 0 0 0
+    link badr door hall 4003 4 0 0
+    meet amal badr
+    audit badr
+    link badr hall door -4000 0 6 0
+    retract amal badr:1
+    show amal
+    """
+  stdout = """
+    amal records amal:1, from door to hall
+    badr records badr:1, from door to hall
+    amal meets badr: 8 sent, 0 lost, amal gains 1, badr gains 1
+    == audit of badr: 2 links, 2 cleared, 0 in doubt, 0 unchecked
+    badr records badr:2, from hall to door
+    amal retracts badr:1
+    == amal: 2 scans in 1 group, 0 loops over 5 mm
+    frame of door
+      scan     x  y  z  turns  placed from
+      door     0  0  0      0  -
+      hall  4000  0  0      0  door (amal:1)
+    end of script
+    == amal: 2 scans in 1 group, 0 loops over 5 mm
+    frame of door
+      scan     x  y  z  turns  placed from
+      door     0  0  0      0  -
+      hall  4000  0  0      0  door (amal:1)
+    == audit of amal: 1 link, 0 cleared, 0 in doubt, 1 unchecked
+    unchecked amal:1, from door to hall, holds 1 scan
+    == badr: 2 scans in 1 group, 1 loop over 5 mm
+    frame of door
+      scan     x  y  z  turns  placed from
+      door     0  0  0      0  -
+      hall  4000  0  0      0  door (amal:1)
+    loop closed by badr:2 misses by 6 mm
+      hall (badr:2) door (amal:1) hall
+    == audit of badr: 3 links, 2 cleared, 1 in doubt, 0 unchecked
+    measure again, for 1 loop closed by badr:2
+      badr:2, from hall to door
+    == carla: 0 scans in 0 unconnected groups, 0 loops over 5 mm
+    == audit of carla: 0 links, 0 cleared, 0 in doubt, 0 unchecked
+
+    """
+  with_tool(() => {
+    expect run_command("run --tolerance 5 --audit", input: input) == CommandResult { stdout }
+  })
+}
+
+test "tasks are chosen over all groups" with scenarios {
+  input = """
+    laptops t
+    # Three groups. Tasks that tie go by their first link in doubt, not by their closing link.
+    link t p q 1000 0 0 0
+    link t a b 1000 0 0 0
+    link t a b 1000 0 0 1
+    link t p q 1020 0 0 0
+    link t x y 1000 0 0 2
+    link t x y 1000 0 0 0
+    link t x y 1001 0 0 0
+    """
+  stdout = """
+    t records t:1, from p to q
+    t records t:2, from a to b
+    t records t:3, from a to b
+    t records t:4, from p to q
+    t records t:5, from x to y
+    t records t:6, from x to y
+    t records t:7, from x to y
+    end of script
+    == t: 6 scans in 3 unconnected groups, 4 loops over 10 mm
+    frame of a
+      scan     x  y  z  turns  placed from
+      a        0  0  0      0  -
+      b     1000  0  0      0  a (t:2)
+    frame of p
+      scan     x  y  z  turns  placed from
+      p        0  0  0      0  -
+      q     1000  0  0      0  p (t:1)
+    frame of x
+      scan     x  y  z  turns  placed from
+      x        0  0  0      0  -
+      y     1000  0  0      2  x (t:5)
+    loop closed by t:3 misses by 0 mm and 1 quarter turn
+      a (t:3) b (t:2) a
+    loop closed by t:4 misses by 20 mm
+      p (t:4) q (t:1) p
+    loop closed by t:6 misses by 0 mm and 2 quarter turns
+      x (t:6) y (t:5) x
+    loop closed by t:7 misses by 1 mm and 2 quarter turns
+      x (t:7) y (t:5) x
+    == audit of t: 7 links, 0 cleared, 7 in doubt, 0 unchecked
+    measure again, for 2 loops closed by t:6, t:7
+      t:5, from x to y
+    measure again, for 1 loop closed by t:4
+      t:1, from p to q
+      t:4, from p to q
+    measure again, for 1 loop closed by t:3
+      t:2, from a to b
+      t:3, from a to b
+
+    """
+  with_tool(() => {
+    expect run_command("run --audit", input: input) == CommandResult { stdout }
+  })
+}
+
+test "audits change nothing else that's printed" with scenarios {
+  input = tomb_survey.utf8_lossy().replace("\n", "\naudit amal\naudit carla\n")
+  with_tool(() => {
+    audited = run_command("run --messages --audit", input: input).stdout
+    rest = audited.lines().filter(line => {
+      line.words().list() is not ["==", "audit", ..]
+        | ["measure" | "unchecked", ..]
+        | [_, "from", _, "to", _]
+    })
+
+    expect rest == run_command("run tomb --messages").stdout.lines()
+  })
+}

@@ -6,7 +6,12 @@ import ./radio { Contact, Laptops, Radio, Tally, are_consistent, have_same_entri
 import ./report { print_audit, print_layout }
 import ./script { Event, Script }
 
-pub data Settings { tolerance: Distance, seed: Int, prints_messages: Bool }
+pub data Settings {
+  tolerance: Distance,
+  seed: Int,
+  prints_messages: Bool,
+  prints_audits: Bool = false,
+}
 
 type Simulation { settings: Settings, radio: Radio, laptops: Laptops = Map() }
   claim are_consistent(@laptops)
@@ -184,6 +189,7 @@ fn Simulation.show_all(self, print: fn(Str)) {
     }
 
     print_layout(view.owners, view.layout, @settings.tolerance, print)
+    if @settings.prints_audits { print_audit(view.owners, view.layout, print) }
   }
 }
 
