@@ -33,9 +33,34 @@ pub fn Audit.of(layout: Layout) -> Audit {
 }
 
 fn cleared_links(layout: Layout) -> Set<Link> {
-  var cleared = Set<Link>()
-  for closing in layout.passing_links() { cleared.extend(layout.loop_closed_by(closing)) }
+  var cleared = Set<Link>(), skips = Skips()
+  for closing in layout.passing_links() {
+    clear_loop(layout.placements, closing, edit cleared, edit skips)
+  }
+
   cleared
+}
+
+// Takes a scan to one that's nearer its origin, past trusted links that are already cleared.
+type Skips = Map<Scan, Scan>
+
+// Climbs from both ends of the closing link until they meet. Thousands of loops can share one long
+// corridor, so each climb lengthens the skips that it takes.
+fn clear_loop(placed: Placements, closing: Link, edit cleared: Set<Link>, edit skips: Skips) {
+  cleared.add(closing)
+  var deeper = copy closing.from, other = copy closing.to
+  while deeper != other {
+    if placed[deeper].depth < placed[other].depth { swap(edit deeper, edit other) }
+    if skips.get(deeper) is some(next) {
+      skips[deeper] = skips.get(next) else next
+    } else {
+      link = placed[deeper].via else panic("a link's ends meet at their origin, or before it")
+      cleared.add(link)
+      skips[deeper] = link.other_end(deeper)
+    }
+
+    deeper = copy skips[deeper]
+  }
 }
 
 fn reported_loops_by_link(layout: Layout) -> Map<Link, List<Size>> {

@@ -17,16 +17,41 @@ awk 'BEGIN {
   print "meet amal badr"
   print "sync"
   print "show badr"
+  print "audit badr"
   print "retract amal badr:1"
   print "retract badr amal:25000"
   print "sync"
 }' > ring
-"$PROGRAM" run ring > out
+"$PROGRAM" run ring --audit > out
 expect_line '== badr: 100,000 scans in 1 group, 1 loop over 10 mm'
 expect_line 'loop closed by amal:25001 misses by 214748364800000 mm'
 expect_line '== amal, badr: 100,000 scans in 2 unconnected groups, 0 loops over 10 mm'
+expect_line '== audit of badr: 100,000 links, 0 cleared, 100,000 in doubt, 0 unchecked'
+expect_line 'measure again, for 1 loop closed by amal:25001'
+expect_line '== audit of amal, badr: 99,998 links, 0 cleared, 0 in doubt, 99,998 unchecked'
+expect_line 'unchecked amal:10001, from s20000 to s20001, holds 19,999 scans'
 
 # A long expedition, with about a thousand brief contacts.
 "$PROGRAM" invent --scans 2000 --laptops 4 --noise 0 --mistakes 0 > expedition
 "$PROGRAM" run --tolerance 0 < expedition > out
 expect_line '== team1, team2, team3, team4: 2,001 scans in 1 group, 0 loops over 0 mm'
+
+# Two corridors side by side, linked at every scan. Tracing each loop would take billions of steps.
+awk 'BEGIN {
+  print "laptops amal"
+  for (i = 0; i < 50000; i++) {
+    print "link amal a" i, "a" (i + 1), "1000 0 0 0"
+    print "link amal", (i ? "b" i : "a0"), "b" (i + 1), 1000, (i ? 0 : 1000), "0 0"
+    print "link amal a" (i + 1), "b" (i + 1), "0 1000 0 0"
+  }
+}' > corridors
+timeout 60 "$PROGRAM" run corridors --audit > out
+expect_line '== audit of amal: 150,000 links, 150,000 cleared, 0 in doubt, 0 unchecked'
+
+# An invented survey with thousands of reported loops. Each is in exactly one task.
+"$PROGRAM" invent --scans 10000 --laptops 1 --noise 50 | grep -v '^show' > noisy
+"$PROGRAM" run noisy --audit > out
+awk '/^loop closed/ { print $4 }' out | sort > reported
+awk '/^measure again/ { for (i = 8; i <= NF; i++) print $i }' out | tr -d , | sort > assigned
+[ "$(wc -l < reported)" -gt 2000 ]
+cmp reported assigned
