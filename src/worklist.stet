@@ -13,16 +13,17 @@ pub data Task { loops: List<Size>, links: List<Link> }
 pub fn choose_tasks(suspects: [Suspect]) -> List<Task> {
   var tasks = List<Task>(), assigned = Set<Size>()
   loop {
-    candidates = suspects.group_by(suspect => suspect.loops.filter(at => not assigned.has(at)))
-    most = candidates.map((loops, _) => loops.size).max() else 0
+    most = suspects.map(suspect => suspect.loops.count(at => not assigned.has(at))).max() else 0
     if most == 0 { return tasks }
 
-    // No suspect is on more loops than these, so any that's on all of them is in this group.
-    for loops, group in candidates {
-      if loops.size == most and not loops.any(at => assigned.has(at)) {
-        assigned.extend(loops)
-        tasks.push(Task { loops, links: group.map(suspect => copy suspect.link) })
-      }
+    // No suspect is on more than `most`, so any that's on all of a group's loops is in that group.
+    leaders = suspects.filter(suspect => suspect.loops.count(at => not assigned.has(at)) == most)
+    for loops, group in leaders.group_by(
+      suspect => suspect.loops.filter(at => not assigned.has(at))
+    ) {
+      if loops.any(at => assigned.has(at)) { continue }
+      assigned.extend(loops)
+      tasks.push(Task { loops, links: group.map(suspect => copy suspect.link) })
     }
   }
 }
