@@ -1,16 +1,29 @@
 // What a laptop makes of its journal: where each scan is, and which loops disagree. It's worked out
 // afresh from the whole journal, so it keeps no trace of how the entries arrived.
+part proofs/layout
+
 import ./frames {
   Placements, differ_only_in_lone_scans, follows_links, has_chain, has_no_shortcuts,
   origins_come_first, share_frame,
 }
-import ./geometry { Distance, Miss, are_within, is_miss_between }
+import ./geometry { Distance, Miss, are_within, fits_exactly, is_miss_between }
 import ./journal { Journal, Link, Scan }
 
 // An unused link, and how far it puts its `to` scan from where that scan was placed.
 pub data Conflict { link: Link, miss: Miss }
 
-pub data Layout { links: List<Link>, placements: Placements, conflicts: List<Conflict> }
+pub type Layout {
+  pub readonly links: List<Link>,
+  pub readonly placements: Placements,
+  pub readonly conflicts: List<Conflict>,
+}
+  // Each scan sits exactly where its trusted link says, and no remaining link joins two frames.
+  claim follows_links(@placements, @links)
+  claim every link in @links { share_frame(@placements, link.from, link.to) }
+  claim @links.strictly_sorted((a, b) => a.id < b.id)
+
+  // Only an unused link is ever reported.
+  claim every conflict in @conflicts { @links.has(conflict.link) and not @trusts(conflict.link) }
 
 pub spec fn agrees(placed: Placements, link: Link, tolerance: Distance) -> Bool {
   placed.get(link.from) is some(from)
@@ -30,16 +43,10 @@ pub fn Layout.of(journal: Journal, tolerance: Distance) -> Layout {
   claim every link: Link { result.links.has(link) == journal.is_standing(link) }
   claim every scan: Scan { result.placements.has(scan) == journal.mentions(scan) }
 
-  // Each scan sits exactly where its trusted link says.
-  claim follows_links(result.placements, result.links)
-
-  // Every scan in a frame has a chain of remaining links to that frame's origin, and no remaining
-  // link joins two frames.
+  // Every scan in a frame has a chain of remaining links to that frame's origin.
   claim every scan, placement in result.placements {
     has_chain(result.links, placement.origin, scan, placement.depth)
   }
-
-  claim every link in result.links { share_frame(result.placements, link.from, link.to) }
 
   // A frame's origin is its first scan by name, and no chain from there is shorter than the trusted
   // one.
@@ -82,6 +89,12 @@ pub fn Layout.of(journal: Journal, tolerance: Distance) -> Layout {
   Layout { links, placements, conflicts }
 }
 
+spec fn is_exact(placed: Placements, link: Link) -> Bool {
+  placed.get(link.from) is some(from)
+    and placed.get(link.to) is some(to)
+    and fits_exactly(from.pose, link.offset, to.pose)
+}
+
 // Trusted links fit exactly, so checking them too does no harm.
 fn find_conflicts(placed: Placements, links: [Link], tolerance: Distance) -> List<Conflict> {
   claim every link in links {
@@ -93,6 +106,7 @@ fn find_conflicts(placed: Placements, links: [Link], tolerance: Distance) -> Lis
   }
 
   claim every conflict in result { has_true_miss(placed, conflict) }
+  claim every conflict in result { not is_exact(placed, conflict.link) }
   claim if links.strictly_sorted((a, b) => a.id < b.id) {
     result.strictly_sorted((a, b) => a.link.id < b.link.id)
   }
@@ -103,6 +117,7 @@ fn find_conflicts(placed: Placements, links: [Link], tolerance: Distance) -> Lis
       links[..at].has(conflict.link)
         and not agrees(placed, conflict.link, tolerance)
         and has_true_miss(placed, conflict)
+        and not is_exact(placed, conflict.link)
     }
 
     invariant if links.strictly_sorted((a, b) => a.id < b.id) {
@@ -142,8 +157,27 @@ pub spec fn Layout.trusts(self, link: Link) -> Bool {
   @placements.get(link.from)?.via == link or @placements.get(link.to)?.via == link
 }
 
+// Whether the link is on the trusted chain that leads to the scan from its origin.
+pub spec fn Layout.relies_on(self, scan: Scan, link: Link) -> Bool {
+  decreases @placements.get(scan)?.depth else 0
+
+  via = @placements.get(scan)?.via else return false
+  via == link or @relies_on(via.other_end(scan), link)
+}
+
+// A loop has its closing link, and each link that just one of that link's scans relies on.
+pub spec fn Layout.is_on_loop(self, link: Link, closing: Link) -> Bool {
+  link == closing or @relies_on(closing.from, link) != @relies_on(closing.to, link)
+}
+
+pub spec fn Layout.closes_passing_loop(self, link: Link) -> Bool {
+  @links.has(link) and not @trusts(link) and every conflict in @conflicts { conflict.link != link }
+}
+
 // The unused links whose loops aren't reported.
 pub fn Layout.passing_links(self) -> List<Link> {
+  claim every link: Link { result.has(link) == @closes_passing_loop(link) }
+
   reported = Set.of(@conflicts.map(conflict => copy conflict.link))
   @links.filter(link => {
     @placements[link.from].via != link
@@ -155,22 +189,34 @@ pub fn Layout.passing_links(self) -> List<Link> {
 // The loop that an unused link closes, in walking order: that link, and then the trusted links that
 // lead from its `to` scan back to its `from` scan.
 pub fn Layout.loop_closed_by(self, unused: Link) -> List<Link> {
-  claim if follows_links(@placements, @links) {
-    result.first() == unused
-      and leads(result, unused.from, unused.from)
-      and every at in 1..result.size { @trusts(result[at]) }
-  }
+  claim result.first() == unused and leads(result, unused.from, unused.from)
+  claim every at in 1..result.size { @trusts(result[at]) }
+  claim every link: Link { result.has(link) == @is_on_loop(link, unused) }
+  claim @trusts(unused) or result.all_distinct(link => link)
 
   var outward: List<Link> = [unused], homeward = List<Link>()
   var ahead = copy unused.to, behind = copy unused.from
   while ahead != behind {
-    invariant if follows_links(@placements, @links) {
-      leads(outward, unused.from, ahead)
-        and leads(homeward, unused.from, behind)
-        and (every at in 1..outward.size { @trusts(outward[at]) })
-        and every link in homeward { @trusts(link) }
+    invariant leads(outward, unused.from, ahead) and leads(homeward, unused.from, behind)
+    invariant every at in 1..outward.size { @trusts(outward[at]) }
+    invariant every link in homeward { @trusts(link) }
+    invariant @trusts(unused)
+      or (outward.all_distinct(link => link)
+        and homeward.all_distinct(link => link)
+        and every link in homeward { not outward.has(link) })
+
+    // The rest of the loop is still between `ahead` and `behind`.
+    invariant every link: Link {
+      if outward.has(link) or homeward.has(link) {
+        @is_on_loop(link, unused)
+          and (link == unused or not (@relies_on(ahead, link) or @relies_on(behind, link)))
+      } else {
+        @is_on_loop(link, unused) == (@relies_on(ahead, link) != @relies_on(behind, link))
+      }
     }
 
+    proof only_deeper_scans_rely_on(self, ahead, behind)
+    proof only_deeper_scans_rely_on(self, behind, ahead)
     if @placements[ahead].depth >= @placements[behind].depth {
       outward.push(@step_toward_origin(edit ahead))
     } else {
@@ -183,11 +229,14 @@ pub fn Layout.loop_closed_by(self, unused: Link) -> List<Link> {
 }
 
 fn Layout.step_toward_origin(self, edit scan: Scan) -> Link {
-  claim if follows_links(@placements, @links) {
-    @trusts(result) and result.touches(scan) and result.other_end(scan) == old scan
+  claim @trusts(result) and result.touches(scan) and result.other_end(scan) == old scan
+  claim @placements[old scan].via == result and not @relies_on(scan, result)
+  claim every link: Link {
+    @relies_on(old scan, link) == (link == result or @relies_on(scan, link))
   }
 
   link = @placements[scan].via else panic("a link's ends meet at their origin, or before it")
+  proof only_deeper_scans_rely_on(self, scan, link.other_end(scan))
   scan = link.other_end(scan)
   link
 }
