@@ -1,8 +1,12 @@
 // What the loops say about each of a layout's links: which are cleared, which are in doubt, and
 // which nothing checks.
-import ./frames { Placements }
+part proofs/audit
+
+import ./frames { Placements, share_frame }
 import ./journal { Link, Scan }
-import ./layout { Layout }
+import ./layout {
+  Layout, only_deeper_scans_rely_on, only_trusted_links_are_relied_on, trusted_links_close_no_loop,
+}
 import ./worklist { Suspect, Task, choose_tasks }
 
 // Retracting the link would split its group, and the smaller part would have `holds` scans.
@@ -10,12 +14,53 @@ pub data Unchecked { link: Link, holds: Size }
 
 pub data Audit { cleared: Size, in_doubt: Size, tasks: List<Task>, unchecked: List<Unchecked> }
 
+pub spec fn is_cleared(layout: Layout, link: Link) -> Bool {
+  any closing in layout.links {
+    layout.closes_passing_loop(closing) and layout.is_on_loop(link, closing)
+  }
+}
+
+pub spec fn is_in_doubt(layout: Layout, link: Link) -> Bool {
+  not is_cleared(layout, link)
+    and any conflict in layout.conflicts { layout.is_on_loop(link, conflict.link) }
+}
+
+pub spec fn is_on_reported_loop(layout: Layout, link: Link, at: Int) -> Bool {
+  layout.conflicts.get(at) is some(conflict) and layout.is_on_loop(link, conflict.link)
+}
+
+pub spec fn is_on_no_loop(layout: Layout, link: Link) -> Bool {
+  every closing in layout.links {
+    layout.trusts(closing) or not layout.is_on_loop(link, closing)
+  }
+}
+
+pub spec fn lists(unchecked: [Unchecked], link: Link) -> Bool {
+  any listed in unchecked { listed.link == link }
+}
+
 pub fn Audit.of(layout: Layout) -> Audit {
+  // Each link is counted once, as what it is.
+  claim result.cleared == layout.links.count(link => is_cleared(layout, link))
+  claim result.in_doubt == layout.links.count(link => is_in_doubt(layout, link))
+  claim result.cleared + result.in_doubt + result.unchecked.size == layout.links.size
+  claim every link: Link {
+    lists(result.unchecked, link) == (layout.links.has(link) and is_on_no_loop(layout, link))
+  }
+
   on_passing_loop = cleared_links(layout)
   reported = reported_loops_by_link(layout)
   sizes = branch_sizes(layout.placements)
   var cleared = 0, suspects = List<Suspect>(), unchecked = List<Unchecked>()
-  for link in layout.links {
+  for at, link in layout.links {
+    invariant cleared == layout.links[..at].count(done => is_cleared(layout, done))
+    invariant suspects.size == layout.links[..at].count(done => is_in_doubt(layout, done))
+    invariant cleared + suspects.size + unchecked.size == at
+    invariant every done: Link {
+      lists(unchecked, done) == (layout.links[..at].has(done) and is_on_no_loop(layout, done))
+    }
+
+    prove is_on_no_loop(layout, link) == not (on_passing_loop.has(link) or reported.has(link))
     if on_passing_loop.has(link) {
       cleared += 1
     } else if reported.get(link) is some(loops) {
@@ -33,9 +78,17 @@ pub fn Audit.of(layout: Layout) -> Audit {
 }
 
 fn cleared_links(layout: Layout) -> Set<Link> {
+  claim every link: Link { result.has(link) == is_cleared(layout, link) }
+
   var cleared = Set<Link>(), skips = Skips()
-  for closing in layout.passing_links() {
-    clear_loop(layout.placements, closing, edit cleared, edit skips)
+  passing = layout.passing_links()
+  for at, closing in passing {
+    invariant only_pass_cleared(skips, layout, cleared)
+    invariant every link: Link {
+      cleared.has(link) == any done in passing[..at] { layout.is_on_loop(link, done) }
+    }
+
+    clear_loop(layout, closing, edit cleared, edit skips)
   }
 
   cleared
@@ -44,17 +97,41 @@ fn cleared_links(layout: Layout) -> Set<Link> {
 // Takes a scan to one that's nearer its origin, past trusted links that are already cleared.
 type Skips = Map<Scan, Scan>
 
+spec fn only_pass_cleared(skips: Skips, layout: Layout, cleared: Set<Link>) -> Bool {
+  every from, to in skips {
+    every link: Link {
+      cleared.has(link) or layout.relies_on(from, link) == layout.relies_on(to, link)
+    }
+  }
+}
+
 // Climbs from both ends of the closing link until they meet. Thousands of loops can share one long
 // corridor, so each climb lengthens the skips that it takes.
-fn clear_loop(placed: Placements, closing: Link, edit cleared: Set<Link>, edit skips: Skips) {
+fn clear_loop(layout: Layout, closing: Link, edit cleared: Set<Link>, edit skips: Skips) {
+  proved require only_pass_cleared(skips, layout, cleared)
+  claim only_pass_cleared(skips, layout, cleared)
+  claim every link: Link {
+    cleared.has(link) == ((old cleared).has(link) or layout.is_on_loop(link, closing))
+  }
+
+  placed = layout.placements
   cleared.add(closing)
   var deeper = copy closing.from, other = copy closing.to
   while deeper != other {
+    invariant only_pass_cleared(skips, layout, cleared)
+
+    // What's left to clear is between the two scans.
+    invariant every link: Link {
+      ((old cleared).has(link) or layout.is_on_loop(link, closing))
+        == (cleared.has(link) or layout.relies_on(deeper, link) != layout.relies_on(other, link))
+    }
+
     if placed[deeper].depth < placed[other].depth { swap(edit deeper, edit other) }
     if skips.get(deeper) is some(next) {
       skips[deeper] = skips.get(next) else next
     } else {
       link = placed[deeper].via else panic("a link's ends meet at their origin, or before it")
+      proof only_deeper_scans_rely_on(layout, deeper, other)
       cleared.add(link)
       skips[deeper] = link.other_end(deeper)
     }
@@ -63,10 +140,53 @@ fn clear_loop(placed: Placements, closing: Link, edit cleared: Set<Link>, edit s
   }
 }
 
+// Whether `loops` are those of the first `count` reported loops that the link is on, in order.
+spec fn are_loops_of(loops: [Size], link: Link, layout: Layout, count: Int) -> Bool {
+  loops.strictly_sorted((a, b) => a < b) and every at: Size {
+    loops.has(at) == (at < count and is_on_reported_loop(layout, link, at))
+  }
+}
+
+spec fn indexes_loops(reported: Map<Link, List<Size>>, layout: Layout, count: Int) -> Bool {
+  (every _, loops in reported { loops.size > 0 }) and every link: Link {
+    are_loops_of(reported.get(link) else [], link, layout, count)
+  }
+}
+
 fn reported_loops_by_link(layout: Layout) -> Map<Link, List<Size>> {
+  claim indexes_loops(result, layout, layout.conflicts.size)
+  claim every link: Link {
+    result.has(link) == any conflict in layout.conflicts { layout.is_on_loop(link, conflict.link) }
+  }
+
   var reported = Map<Link, List<Size>>()
   for at, conflict in layout.conflicts {
-    for link in layout.loop_closed_by(conflict.link) { reported.get_or_insert(link, []).push(at) }
+    invariant indexes_loops(reported, layout, at)
+
+    path = layout.loop_closed_by(conflict.link)
+    for step, link in path {
+      invariant every _, loops in reported { loops.size > 0 }
+      invariant every other: Link {
+        are_loops_of(
+          reported.get(other) else [],
+          other,
+          layout,
+          if path[..step].has(other) { at + 1 } else { at },
+        )
+      }
+
+      reported.get_or_insert(link, []).push(at)
+    }
+  }
+
+  prove every link, loops in reported {
+    loops.has(loops[0]) and is_on_reported_loop(layout, link, loops[0])
+  }
+
+  prove every at, conflict in layout.conflicts {
+    every link: Link {
+      if layout.is_on_loop(link, conflict.link) { (reported.get(link) else []).has(at) }
+    }
   }
 
   reported
@@ -84,4 +204,25 @@ fn branch_sizes(placed: Placements) -> Map<Scan, Int> {
   }
 
   sizes
+}
+
+// A link is listed as unchecked if, and only if, retracting it would put its scans in two frames.
+pub proof fn unchecked_links_split_their_groups(layout: Layout, link: Link, retracted: Layout) {
+  require layout.links.has(link) and lacks_only(retracted, layout, link)
+  claim if Audit.of(layout) returns audit {
+    lists(audit.unchecked, link) != share_frame(retracted.placements, link.from, link.to)
+  }
+
+  if is_on_no_loop(layout, link) {
+    parted_without_a_loop(layout, link, retracted)
+  } else {
+    joined_by_a_loop(layout, link, retracted)
+  }
+}
+
+// Retracting a link leaves every scan, and every other link.
+pub spec fn lacks_only(retracted: Layout, layout: Layout, link: Link) -> Bool {
+  (every scan, _ in layout.placements { retracted.placements.has(scan) }) and every other: Link {
+    retracted.links.has(other) == (layout.links.has(other) and other != link)
+  }
 }

@@ -13,3 +13,29 @@ pub proof fn only_deeper_scans_rely_on(layout: Layout, scan: Scan, other: Scan) 
     only_deeper_scans_rely_on(layout, scan, via.other_end(other))
   }
 }
+
+// Only the scans that rely on a trusted link are on its far side, and no other trusted link leads
+// there.
+pub proof fn trusted_links_close_no_loop(layout: Layout, trusted: Link, link: Link) {
+  claim if layout.trusts(trusted) {
+    (layout.relies_on(trusted.from, link) != layout.relies_on(trusted.to, link))
+      == (link == trusted)
+  }
+
+  only_deeper_scans_rely_on(layout, trusted.from, trusted.to)
+  only_deeper_scans_rely_on(layout, trusted.to, trusted.from)
+}
+
+pub proof fn only_trusted_links_are_relied_on(layout: Layout, scan: Scan, link: Link) {
+  claim if layout.relies_on(scan, link) {
+    layout.trusts(link)
+      and layout.links.has(link)
+      and share_frame(layout.placements, scan, link.from)
+  }
+
+  decreases layout.placements.get(scan)?.depth else 0
+
+  if layout.placements.get(scan)?.via is some(via) {
+    only_trusted_links_are_relied_on(layout, via.other_end(scan), link)
+  }
+}

@@ -1,0 +1,65 @@
+// Why the links on no loop are those whose retraction would split a group. A trusted link divides
+// its group into the scans that rely on it and the rest. Any other link between those two sides
+// closes a loop that it's on.
+part of audit
+
+proof fn parted_without_a_loop(layout: Layout, link: Link, retracted: Layout) {
+  require layout.links.has(link)
+    and lacks_only(retracted, layout, link)
+    and is_on_no_loop(layout, link)
+  claim not share_frame(retracted.placements, link.from, link.to)
+
+  trusted_links_close_no_loop(layout, link, link)
+  new_origin_is_on_same_side(layout, link, retracted, link.from)
+  new_origin_is_on_same_side(layout, link, retracted, link.to)
+}
+
+proof fn new_origin_is_on_same_side(layout: Layout, link: Link, retracted: Layout, scan: Scan) {
+  require lacks_only(retracted, layout, link) and is_on_no_loop(layout, link)
+  claim if retracted.placements.get(scan) is some(placement) {
+    layout.relies_on(scan, link) == layout.relies_on(placement.origin, link)
+  }
+
+  decreases retracted.placements.get(scan)?.depth else 0
+
+  if retracted.placements.get(scan)?.via is some(via) {
+    trusted_links_close_no_loop(layout, via, link)
+    new_origin_is_on_same_side(layout, link, retracted, via.other_end(scan))
+  }
+}
+
+proof fn joined_by_a_loop(layout: Layout, link: Link, retracted: Layout) {
+  require layout.links.has(link)
+    and lacks_only(retracted, layout, link)
+    and not is_on_no_loop(layout, link)
+  claim share_frame(retracted.placements, link.from, link.to)
+
+  prove every closing in layout.links {
+    if not layout.trusts(closing) and layout.is_on_loop(link, closing) {
+      share_frame(retracted.placements, link.from, link.to)
+    }
+  } by {
+    each_side_stays_joined(layout, link, retracted, closing.from)
+    each_side_stays_joined(layout, link, retracted, closing.to)
+    each_side_stays_joined(layout, link, retracted, link.from)
+    each_side_stays_joined(layout, link, retracted, link.to)
+    only_trusted_links_are_relied_on(layout, closing.from, link)
+    only_trusted_links_are_relied_on(layout, closing.to, link)
+  }
+}
+
+// The scan nearest the origin on this scan's side of the link.
+spec fn top_of_side(layout: Layout, link: Link, scan: Scan) -> Scan {
+  if not layout.relies_on(scan, link) { return layout.placements.get(scan)?.origin else scan }
+  if layout.placements.get(link.to)?.via == link { link.to } else { link.from }
+}
+
+proof fn each_side_stays_joined(layout: Layout, link: Link, retracted: Layout, scan: Scan) {
+  require lacks_only(retracted, layout, link) and layout.placements.has(scan)
+  claim share_frame(retracted.placements, scan, top_of_side(layout, link, scan))
+  decreases layout.placements[scan].depth
+
+  if layout.placements[scan].via is some(via) {
+    each_side_stays_joined(layout, link, retracted, via.other_end(scan))
+  }
+}
