@@ -7,7 +7,10 @@ import ./journal { Link, Scan }
 import ./layout {
   Layout, only_deeper_scans_rely_on, only_trusted_links_are_relied_on, trusted_links_close_no_loop,
 }
-import ./worklist { Suspect, Task, choose_tasks }
+import ./worklist {
+  Suspect, Task, choose_tasks, has_task, one_suspect_makes_one_task, share_no_loop,
+  starts_with_most,
+}
 
 // Retracting the link would split its group, and the smaller part would have `holds` scans.
 pub data Unchecked { link: Link, holds: Size }
@@ -35,6 +38,30 @@ pub spec fn is_on_no_loop(layout: Layout, link: Link) -> Bool {
   }
 }
 
+// Whether the link is in doubt, and is on every one of these reported loops.
+pub spec fn could_explain(layout: Layout, link: Link, loops: [Size]) -> Bool {
+  layout.links.has(link)
+    and is_in_doubt(layout, link)
+    and every at in loops { is_on_reported_loop(layout, link, at) }
+}
+
+pub spec fn could_explain_all(layout: Layout, link: Link) -> Bool {
+  is_in_doubt(layout, link)
+    and every conflict in layout.conflicts { layout.is_on_loop(link, conflict.link) }
+}
+
+// Every reported loop is in exactly one task. Every task has a loop and a link, and lists all the
+// links that could explain its loops, and no other.
+pub spec fn cover_reported_loops(tasks: [Task], layout: Layout) -> Bool {
+  (every at: Size { has_task(tasks, at) == (at < layout.conflicts.size) })
+    and share_no_loop(tasks)
+    and every task in tasks {
+      task.loops.size > 0 and task.links.size > 0 and every link: Link {
+        task.links.has(link) == could_explain(layout, link, task.loops)
+      }
+    }
+}
+
 pub spec fn lists(unchecked: [Unchecked], link: Link) -> Bool {
   any listed in unchecked { listed.link == link }
 }
@@ -48,6 +75,11 @@ pub fn Audit.of(layout: Layout) -> Audit {
     lists(result.unchecked, link) == (layout.links.has(link) and is_on_no_loop(layout, link))
   }
 
+  claim cover_reported_loops(result.tasks, layout)
+  claim every link in layout.links {
+    if could_explain_all(layout, link) { result.tasks.size <= 1 }
+  }
+
   on_passing_loop = cleared_links(layout)
   reported = reported_loops_by_link(layout)
   sizes = branch_sizes(layout.placements)
@@ -56,6 +88,7 @@ pub fn Audit.of(layout: Layout) -> Audit {
     invariant cleared == layout.links[..at].count(done => is_cleared(layout, done))
     invariant suspects.size == layout.links[..at].count(done => is_in_doubt(layout, done))
     invariant cleared + suspects.size + unchecked.size == at
+    invariant are_suspects_among(suspects, layout.links[..at], layout)
     invariant every done: Link {
       lists(unchecked, done) == (layout.links[..at].has(done) and is_on_no_loop(layout, done))
     }
@@ -74,7 +107,9 @@ pub fn Audit.of(layout: Layout) -> Audit {
 
   // The links are in order of id, and the sort keeps ties in that order.
   unchecked.sort_by_int(listed => -listed.holds)
-  Audit { cleared, in_doubt: suspects.size, tasks: choose_tasks(suspects), unchecked }
+  tasks = choose_tasks(suspects)
+  proof tasks_cover_the_loops(layout, suspects, tasks)
+  Audit { cleared, in_doubt: suspects.size, tasks, unchecked }
 }
 
 fn cleared_links(layout: Layout) -> Set<Link> {
