@@ -1,11 +1,13 @@
 // What the loops say about each of a layout's links: which are cleared, which are in doubt, and
 // which nothing checks.
-part proofs/audit
+part proofs/audit, proofs/odd_link
 
 import ./frames { Placements, share_frame }
-import ./journal { Link, Scan }
+import ./geometry { Distance, Drift, Pose, fits_exactly }
+import ./journal { Journal, Link, Scan }
 import ./layout {
-  Layout, only_deeper_scans_rely_on, only_trusted_links_are_relied_on, trusted_links_close_no_loop,
+  Layout, reports_misses, only_deeper_scans_rely_on, only_trusted_links_are_relied_on,
+  trusted_links_close_no_loop,
 }
 import ./worklist {
   Suspect, Task, choose_tasks, has_task, one_suspect_makes_one_task, share_no_loop,
@@ -260,4 +262,39 @@ pub spec fn lacks_only(retracted: Layout, layout: Layout, link: Link) -> Bool {
   (every scan, _ in layout.placements { retracted.placements.has(scan) }) and every other: Link {
     retracted.links.has(other) == (layout.links.has(other) and other != link)
   }
+}
+
+// If the scans have `real` poses that all the remaining links but one fit exactly, there's at most
+// one task, and it lists the odd link out.
+pub proof fn the_odd_link_is_found(
+  journal: Journal,
+  tolerance: Distance,
+  real: Map<Scan, Pose>,
+  odd: Link,
+) {
+  require every link: Link {
+    if journal.is_standing(link) and link != odd { is_true_to(real, link) }
+  }
+
+  claim if Layout.of(journal, tolerance) returns layout and Audit.of(layout) returns audit {
+    audit.tasks.size <= 1 and every task in audit.tasks { task.links.has(odd) }
+  }
+
+  if Layout.of(journal, tolerance) returns layout and Audit.of(layout) returns audit {
+    prove every task in audit.tasks { has_task(audit.tasks, task.loops[0]) }
+    if layout.conflicts.size > 0 {
+      odd_link_explains_all(layout, tolerance, real, odd)
+      prove every task in audit.tasks {
+        every at in task.loops { has_task(audit.tasks, at) }
+      }
+
+      prove every task in audit.tasks { could_explain(layout, odd, task.loops) }
+    }
+  }
+}
+
+pub spec fn is_true_to(real: Map<Scan, Pose>, link: Link) -> Bool {
+  real.get(link.from) is some(from)
+    and real.get(link.to) is some(to)
+    and fits_exactly(from, link.offset, to)
 }

@@ -1,5 +1,6 @@
 // Positions and offsets, in whole millimeters and quarter turns. Nothing is rounded as scans are
 // placed, so every laptop gets the same answer.
+part proofs/geometry
 
 // Quarter turns about the vertical z axis. One turn takes the x axis to the y axis.
 pub type Turns = Int where 0 <= it <= 3

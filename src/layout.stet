@@ -38,6 +38,15 @@ pub spec fn has_true_miss(placed: Placements, conflict: Conflict) -> Bool {
     and is_miss_between(conflict.miss, from.pose.forward(conflict.link.offset), to.pose)
 }
 
+// Each link was checked without overflow, and is reported just if it doesn't agree.
+pub spec fn reports_misses(layout: Layout, tolerance: Distance) -> Bool {
+  every link in layout.links {
+    layout.placements[link.from].pose.forward(link.offset) returns _
+      and agrees(layout.placements, link, tolerance)
+        != any conflict in layout.conflicts { conflict.link == link }
+  }
+}
+
 pub fn Layout.of(journal: Journal, tolerance: Distance) -> Layout {
   // It uses every link that hasn't been retracted, and no other, and it places every scan.
   claim every link: Link { result.links.has(link) == journal.is_standing(link) }
@@ -66,6 +75,8 @@ pub fn Layout.of(journal: Journal, tolerance: Distance) -> Layout {
   claim every conflict in result.conflicts {
     result.links.has(conflict.link) and not agrees(result.placements, conflict.link, tolerance)
   }
+
+  claim reports_misses(result, tolerance)
 
   // Each is reported once, with the true size of its miss.
   claim result.conflicts.strictly_sorted((a, b) => a.link.id < b.link.id)
@@ -107,6 +118,10 @@ fn find_conflicts(placed: Placements, links: [Link], tolerance: Distance) -> Lis
 
   claim every conflict in result { has_true_miss(placed, conflict) }
   claim every conflict in result { not is_exact(placed, conflict.link) }
+  claim every link in links {
+    placed.get(link.from) is some(from) and from.pose.forward(link.offset) returns _
+  }
+
   claim if links.strictly_sorted((a, b) => a.id < b.id) {
     result.strictly_sorted((a, b) => a.link.id < b.link.id)
   }
