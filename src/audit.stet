@@ -1,8 +1,8 @@
 // What the loops say about each of a layout's links: which are cleared, which are in doubt, and
 // which nothing checks.
-part proofs/audit, proofs/odd_link
+part proofs/audit, proofs/branches, proofs/odd_link
 
-import ./frames { Placements, share_frame }
+import ./frames { share_frame }
 import ./geometry { Distance, Drift, Pose, fits_exactly }
 import ./journal { Journal, Link, Scan }
 import ./layout {
@@ -64,6 +64,27 @@ pub spec fn cover_reported_loops(tasks: [Task], layout: Layout) -> Bool {
     }
 }
 
+// A trusted link divides its group into the scans that rely on it and the rest.
+pub spec fn smaller_side(layout: Layout, link: Link) -> Int {
+  opaque
+  scans = layout.placements.keys()
+  min(
+    scans.count(scan => layout.relies_on(scan, link)),
+    scans.count(
+      scan => share_frame(layout.placements, scan, link.from) and not layout.relies_on(scan, link)
+    ),
+  )
+}
+
+pub spec fn comes_before(a: Unchecked, b: Unchecked) -> Bool {
+  a.holds > b.holds or (a.holds == b.holds and a.link.id < b.link.id)
+}
+
+pub spec fn are_ranked(unchecked: [Unchecked], layout: Layout) -> Bool {
+  unchecked.strictly_sorted((a, b) => comes_before(a, b))
+    and every listed in unchecked { listed.holds == smaller_side(layout, listed.link) }
+}
+
 pub spec fn lists(unchecked: [Unchecked], link: Link) -> Bool {
   any listed in unchecked { listed.link == link }
 }
@@ -77,6 +98,7 @@ pub fn Audit.of(layout: Layout) -> Audit {
     lists(result.unchecked, link) == (layout.links.has(link) and is_on_no_loop(layout, link))
   }
 
+  claim are_ranked(result.unchecked, layout)
   claim cover_reported_loops(result.tasks, layout)
   claim every link in layout.links {
     if could_explain_all(layout, link) { result.tasks.size <= 1 }
@@ -84,16 +106,13 @@ pub fn Audit.of(layout: Layout) -> Audit {
 
   on_passing_loop = cleared_links(layout)
   reported = reported_loops_by_link(layout)
-  sizes = branch_sizes(layout.placements)
-  var cleared = 0, suspects = List<Suspect>(), unchecked = List<Unchecked>()
+  var cleared = 0, suspects = List<Suspect>(), unchecked = List<Link>()
   for at, link in layout.links {
     invariant cleared == layout.links[..at].count(done => is_cleared(layout, done))
     invariant suspects.size == layout.links[..at].count(done => is_in_doubt(layout, done))
     invariant cleared + suspects.size + unchecked.size == at
     invariant are_suspects_among(suspects, layout.links[..at], layout)
-    invariant every done: Link {
-      lists(unchecked, done) == (layout.links[..at].has(done) and is_on_no_loop(layout, done))
-    }
+    invariant unchecked == layout.links[..at].filter(done => is_on_no_loop(layout, done))
 
     prove is_on_no_loop(layout, link) == not (on_passing_loop.has(link) or reported.has(link))
     if on_passing_loop.has(link) {
@@ -101,17 +120,38 @@ pub fn Audit.of(layout: Layout) -> Audit {
     } else if reported.get(link) is some(loops) {
       suspects.push(Suspect { link, loops })
     } else {
-      branch = min(sizes[link.from], sizes[link.to])
-      group = sizes[layout.placements[link.from].origin]
-      unchecked.push(Unchecked { link, holds: min(branch, group - branch) })
+      unchecked.push(link)
     }
   }
 
-  // The links are in order of id, and the sort keeps ties in that order.
-  unchecked.sort_by_int(listed => -listed.holds)
   tasks = choose_tasks(suspects)
   proof tasks_cover_the_loops(layout, suspects, tasks)
-  Audit { cleared, in_doubt: suspects.size, tasks, unchecked }
+  Audit { cleared, in_doubt: suspects.size, tasks, unchecked: rank_unchecked(layout, unchecked) }
+}
+
+fn rank_unchecked(layout: Layout, links: [Link]) -> List<Unchecked> {
+  proved require links.all_distinct(link => link.id) and every link in links { layout.trusts(link) }
+  claim result.size == links.size and every link: Link { lists(result, link) == links.has(link) }
+  claim are_ranked(result, layout)
+
+  sizes = branch_sizes(layout)
+  var unchecked = List<Unchecked>()
+  for at, link in links {
+    invariant unchecked.size == at and every done, listed in unchecked {
+      listed.link == links[done] and listed.holds == smaller_side(layout, listed.link)
+    }
+
+    proof sides_are_branches(layout, link)
+    branch = sizes[if layout.placements[link.to].via == link { link.to } else { link.from }]
+    group = sizes[layout.placements[link.from].origin]
+    unchecked.push(Unchecked { link, holds: min(branch, group - branch) })
+  }
+
+  prove unchecked.all_distinct(listed => listed.link.id)
+  unchecked.sort_by(listed => (-listed.holds, listed.link.id))
+  prove unchecked.all_distinct(listed => listed.link.id)
+  prove unchecked.strictly_sorted((a, b) => comes_before(a, b))
+  unchecked
 }
 
 fn cleared_links(layout: Layout) -> Set<Link> {
@@ -230,14 +270,37 @@ fn reported_loops_by_link(layout: Layout) -> Map<Link, List<Size>> {
 }
 
 // A scan's branch is itself and all the scans that are placed through it. An origin's is its group.
-fn branch_sizes(placed: Placements) -> Map<Scan, Int> {
+fn branch_sizes(layout: Layout) -> Map<Scan, Int> {
+  claim every scan, _ in layout.placements { result.get(scan) == branch_size(layout, scan) }
+
+  placed = layout.placements
+  deepest_first = placed.keys().sorted_by(scan => -placed[scan].depth)
   var sizes = Map<Scan, Int>()
-  for scan in placed.keys().sorted_by(scan => -placed[scan].depth) {
+  for at, scan in deepest_first {
+    invariant every top: Scan {
+      (sizes.get(top) else 0) == counted(layout, top, deepest_first[..at])
+    }
+
+    invariant every done in deepest_first[..at] { sizes.has(done) }
+
+    prove not deepest_first[..at].has(scan)
+    prove every other, placement in placed {
+      placement.depth <= placed[scan].depth or deepest_first[..at].has(other)
+    }
+
+    proof count_one_more(layout, deepest_first[..at], scan)
+    prove deepest_first[..at + 1] == deepest_first[..at] + [scan]
     sizes.increment(scan)
     if placed[scan].via is some(link) {
       size = sizes[scan]
       sizes.get_or_insert(link.other_end(scan), 0) += size
     }
+  }
+
+  prove every scan, _ in placed {
+    counted(layout, scan, deepest_first) == branch_size(layout, scan)
+  } by {
+    whole_branch_is_counted(layout, scan, deepest_first)
   }
 
   sizes
@@ -257,11 +320,36 @@ pub proof fn unchecked_links_split_their_groups(layout: Layout, link: Link, retr
   }
 }
 
+// An unchecked link holds the scans of the smaller frame that retracting it would leave.
+pub proof fn unchecked_links_hold_the_smaller_part(
+  layout: Layout,
+  listed: Unchecked,
+  retracted: Layout,
+) {
+  require lacks_only(retracted, layout, listed.link)
+  claim if Audit.of(layout) returns audit and audit.unchecked.has(listed) {
+    listed.holds
+      == min(frame_size(retracted, listed.link.from), frame_size(retracted, listed.link.to))
+  }
+
+  if Audit.of(layout) returns audit and audit.unchecked.has(listed) {
+    prove lists(audit.unchecked, listed.link)
+    sides_become_frames(layout, listed.link, retracted)
+  }
+}
+
+pub spec fn frame_size(layout: Layout, member: Scan) -> Int {
+  layout.placements.keys().count(scan => share_frame(layout.placements, scan, member))
+}
+
 // Retracting a link leaves every scan, and every other link.
 pub spec fn lacks_only(retracted: Layout, layout: Layout, link: Link) -> Bool {
-  (every scan, _ in layout.placements { retracted.placements.has(scan) }) and every other: Link {
-    retracted.links.has(other) == (layout.links.has(other) and other != link)
-  }
+  (every scan: Scan {
+    retracted.placements.has(scan) == layout.placements.has(scan)
+  })
+    and every other: Link {
+      retracted.links.has(other) == (layout.links.has(other) and other != link)
+    }
 }
 
 // If the scans have `real` poses that all the remaining links but one fit exactly, there's at most

@@ -20,6 +20,9 @@ pub type Layout {
   // Each scan sits exactly where its trusted link says, and no remaining link joins two frames.
   claim follows_links(@placements, @links)
   claim every link in @links { share_frame(@placements, link.from, link.to) }
+  claim every _, placement in @placements {
+    @placements.get(placement.origin) == frames.Placement { origin: placement.origin }
+  }
   claim @links.strictly_sorted((a, b) => a.id < b.id)
 
   // Only an unused link is ever reported.

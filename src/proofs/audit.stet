@@ -18,6 +18,7 @@ proof fn new_origin_is_on_same_side(layout: Layout, link: Link, retracted: Layou
   require lacks_only(retracted, layout, link) and is_on_no_loop(layout, link)
   claim if retracted.placements.get(scan) is some(placement) {
     layout.relies_on(scan, link) == layout.relies_on(placement.origin, link)
+      and share_frame(layout.placements, scan, placement.origin)
   }
 
   decreases retracted.placements.get(scan)?.depth else 0

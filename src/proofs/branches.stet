@@ -1,0 +1,270 @@
+// Why adding up branches, from the deepest scan to the origin, counts the scans on each side of a
+// link.
+part of audit
+
+// If `scan` is in the branch of `top`, this is the next scan on the way down from `top` to it.
+spec fn way_down(layout: Layout, top: Scan, scan: Scan) -> Scan? {
+  claim if result is some(next) {
+    if scan == top {
+      next == top
+    } else {
+      is_placed_from(layout, next, top) and depth_of(layout, scan) > depth_of(layout, top)
+    }
+  }
+
+  decreases depth_of(layout, scan)
+
+  if scan == top or is_placed_from(layout, scan, top) { return scan }
+  via = layout.placements.get(scan)?.via else return none
+  way_down(layout, top, via.other_end(scan))
+}
+
+spec fn depth_of(layout: Layout, scan: Scan) -> Int { layout.placements.get(scan)?.depth else 0 }
+
+spec fn is_placed_from(layout: Layout, scan: Scan, source: Scan) -> Bool {
+  layout.placements.get(scan)?.via is some(via) and via.other_end(scan) == source
+}
+
+spec fn branch_size(layout: Layout, top: Scan) -> Int {
+  layout.placements.keys().count(scan => way_down(layout, top, scan) is not none)
+}
+
+// How much of the branch has been counted, once the `done` scans have had their turns.
+spec fn counted(layout: Layout, top: Scan, done: [Scan]) -> Int {
+  layout.placements.keys().count(scan => is_counted(layout, top, done, scan))
+}
+
+spec fn is_counted(layout: Layout, top: Scan, done: [Scan], scan: Scan) -> Bool {
+  way_down(layout, top, scan) is some(next) and done.has(next)
+}
+
+spec fn count_by_way(layout: Layout, top: Scan, next: Scan) -> Int {
+  layout.placements.keys().count(scan => way_down(layout, top, scan) == next)
+}
+
+proof fn counts_add_up(
+  scans: [Scan],
+  whole: fn(Scan) -> Bool,
+  one: fn(Scan) -> Bool,
+  other: fn(Scan) -> Bool,
+) {
+  require every scan in scans { Int(whole(scan)) == Int(one(scan)) + Int(other(scan)) }
+  claim scans.count(whole) == scans.count(one) + scans.count(other)
+}
+
+proof fn whole_branch_is_counted(layout: Layout, top: Scan, done: [Scan]) {
+  require done.has(top) and every scan, placement in layout.placements {
+    placement.depth <= depth_of(layout, top) or done.has(scan)
+  }
+
+  claim counted(layout, top, done) == branch_size(layout, top)
+}
+
+proof fn count_one_more(layout: Layout, done: [Scan], next: Scan) {
+  require layout.placements.has(next) and not done.has(next)
+  require every scan, placement in layout.placements {
+    placement.depth <= depth_of(layout, next) or done.has(scan)
+  }
+
+  claim every top: Scan {
+    counted(layout, top, done + [next])
+      == counted(layout, top, done)
+        + if top == next {
+          1
+        } else if is_placed_from(layout, next, top) {
+          counted(layout, next, done) + 1
+        } else {
+          0
+        }
+  }
+
+  scans = layout.placements.keys()
+  prove every top: Scan {
+    counted(layout, top, done + [next])
+      == counted(layout, top, done) + count_by_way(layout, top, next)
+  } by {
+    counts_add_up(
+      scans,
+      scan => is_counted(layout, top, done + [next], scan),
+      scan => is_counted(layout, top, done, scan),
+      scan => way_down(layout, top, scan) == next,
+    )
+  }
+
+  whole_branch_is_counted(layout, next, done + [next])
+  prove every top: Scan {
+    count_by_way(layout, top, next)
+      == if top == next {
+        1
+      } else if is_placed_from(layout, next, top) {
+        branch_size(layout, next)
+      } else {
+        0
+      }
+  } by {
+    size_of_way(layout, top, next)
+  }
+}
+
+proof fn size_of_way(layout: Layout, top: Scan, next: Scan) {
+  require layout.placements.has(next)
+  claim count_by_way(layout, top, next)
+    == if top == next {
+      1
+    } else if is_placed_from(layout, next, top) {
+      branch_size(layout, next)
+    } else {
+      0
+    }
+
+  scans = layout.placements.keys()
+  if top == next {
+    prove scans.count(scan => scan == top) == 1
+    count_same(scans, scan => way_down(layout, top, scan) == next, scan => scan == top)
+  } else if is_placed_from(layout, next, top) {
+    prove every scan in scans {
+      (way_down(layout, top, scan) == next) == (way_down(layout, next, scan) is not none)
+    } by {
+      way_leads_to_its_branch(layout, top, next, scan)
+    }
+  }
+}
+
+proof fn way_leads_to_its_branch(layout: Layout, top: Scan, next: Scan, scan: Scan) {
+  require is_placed_from(layout, next, top)
+  claim (way_down(layout, top, scan) == next) == (way_down(layout, next, scan) is not none)
+  decreases depth_of(layout, scan)
+
+  if layout.placements.get(scan)?.via is some(via) {
+    way_leads_to_its_branch(layout, top, next, via.other_end(scan))
+  }
+}
+
+proof fn branch_members(layout: Layout, top: Scan, scan: Scan) {
+  require layout.placements.has(top) and layout.placements.has(scan)
+  claim (way_down(layout, top, scan) is not none)
+    == if layout.placements[top].via is some(link) {
+      layout.relies_on(scan, link)
+    } else {
+      layout.placements[scan].origin == top
+    }
+
+  decreases depth_of(layout, scan)
+
+  if layout.placements[scan].via is some(via) { branch_members(layout, top, via.other_end(scan)) }
+}
+
+proof fn sides_are_branches(layout: Layout, link: Link) {
+  require layout.trusts(link)
+
+  spec far =
+    branch_size(layout, if layout.placements[link.to].via == link { link.to } else { link.from })
+  claim smaller_side(layout, link)
+    == min(far, branch_size(layout, layout.placements[link.from].origin) - far)
+
+  scans = layout.placements.keys()
+  top = if layout.placements[link.to].via == link { link.to } else { link.from }
+  origin = layout.placements[link.from].origin
+  prove every scan in scans {
+    (way_down(layout, top, scan) is not none) == layout.relies_on(scan, link)
+      and (way_down(layout, origin, scan) is not none)
+        == share_frame(layout.placements, scan, link.from)
+      and (share_frame(layout.placements, scan, link.from) or not layout.relies_on(scan, link))
+  } by {
+    branch_members(layout, top, scan)
+    branch_members(layout, origin, scan)
+    only_trusted_links_are_relied_on(layout, scan, link)
+  }
+
+  counts_add_up(
+    scans,
+    scan => way_down(layout, origin, scan) is not none,
+    scan => layout.relies_on(scan, link),
+    scan => share_frame(layout.placements, scan, link.from) and not layout.relies_on(scan, link),
+  )
+}
+
+proof fn filter_keeps_scans_distinct(scans: [Scan], keep: fn(Scan) -> Bool) {
+  require scans.all_distinct(scan => scan)
+  claim scans.filter(keep).all_distinct(scan => scan)
+  claim every scan: Scan {
+    scans.filter(keep).has(scan) == (scans.has(scan) and keep(scan))
+  }
+}
+
+proof fn same_scans_same_count(
+  a: Layout,
+  b: Layout,
+  in_a: fn(Scan) -> Bool,
+  in_b: fn(Scan) -> Bool,
+) {
+  require every scan: Scan {
+    (a.placements.has(scan) and in_a(scan)) == (b.placements.has(scan) and in_b(scan))
+  }
+
+  claim a.placements.keys().count(in_a) == b.placements.keys().count(in_b)
+
+  (of_a, of_b) = (a.placements.keys().filter(in_a), b.placements.keys().filter(in_b))
+  filter_keeps_scans_distinct(a.placements.keys(), in_a)
+  filter_keeps_scans_distinct(b.placements.keys(), in_b)
+  prove every scan: Scan { of_a.has(scan) == of_b.has(scan) }
+  pigeonhole(of_a, scan => scan, of_b)
+  pigeonhole(of_b, scan => scan, of_a)
+}
+
+proof fn sides_become_frames(layout: Layout, link: Link, retracted: Layout) {
+  require layout.links.has(link)
+    and lacks_only(retracted, layout, link)
+    and is_on_no_loop(layout, link)
+  claim smaller_side(layout, link)
+    == min(frame_size(retracted, link.from), frame_size(retracted, link.to))
+
+  trusted_links_close_no_loop(layout, link, link)
+  (near, far) = if layout.relies_on(link.to, link) {
+    (link.from, link.to)
+  } else {
+    (link.to, link.from)
+  }
+
+  prove every scan, _ in layout.placements {
+    share_frame(retracted.placements, scan, far) == layout.relies_on(scan, link)
+      and share_frame(retracted.placements, scan, near)
+        == (share_frame(layout.placements, scan, link.from) and not layout.relies_on(scan, link))
+  } by {
+    only_one_side_shares_a_frame(layout, link, retracted, scan, far)
+    only_one_side_shares_a_frame(layout, link, retracted, scan, near)
+    only_trusted_links_are_relied_on(layout, scan, link)
+  }
+
+  same_scans_same_count(
+    layout,
+    retracted,
+    scan => layout.relies_on(scan, link),
+    scan => share_frame(retracted.placements, scan, far),
+  )
+  same_scans_same_count(
+    layout,
+    retracted,
+    scan => share_frame(layout.placements, scan, link.from) and not layout.relies_on(scan, link),
+    scan => share_frame(retracted.placements, scan, near),
+  )
+}
+
+proof fn only_one_side_shares_a_frame(
+  layout: Layout,
+  link: Link,
+  retracted: Layout,
+  a: Scan,
+  b: Scan,
+) {
+  require lacks_only(retracted, layout, link) and is_on_no_loop(layout, link)
+  require layout.placements.has(a) and layout.placements.has(b)
+  claim share_frame(retracted.placements, a, b)
+    == (share_frame(layout.placements, a, b)
+      and layout.relies_on(a, link) == layout.relies_on(b, link))
+
+  new_origin_is_on_same_side(layout, link, retracted, a)
+  new_origin_is_on_same_side(layout, link, retracted, b)
+  each_side_stays_joined(layout, link, retracted, a)
+  each_side_stays_joined(layout, link, retracted, b)
+}
