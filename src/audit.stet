@@ -1,13 +1,13 @@
 // What the loops say about each of a layout's links: which are cleared, which are in doubt, and
 // which nothing checks.
-part proofs/audit, proofs/branches, proofs/odd_link
+part proofs/audit, proofs/branches, proofs/odd_link, proofs/same_audit
 
-import ./frames { share_frame }
+import ./frames { differ_only_in_lone_scans, share_frame }
 import ./geometry { Distance, Drift, Pose, fits_exactly }
 import ./journal { Journal, Link, Scan }
 import ./layout {
-  Layout, reports_misses, only_deeper_scans_rely_on, only_trusted_links_are_relied_on,
-  trusted_links_close_no_loop,
+  Layout, reports_misses, same_links_give_same_positions, only_deeper_scans_rely_on,
+  only_trusted_links_are_relied_on, trusted_links_close_no_loop,
 }
 import ./worklist {
   Suspect, Task, choose_tasks, has_task, one_suspect_makes_one_task, share_no_loop,
@@ -100,6 +100,7 @@ pub fn Audit.of(layout: Layout) -> Audit {
 
   claim are_ranked(result.unchecked, layout)
   claim cover_reported_loops(result.tasks, layout)
+    and are_chosen_from_all_suspects(result.tasks, layout)
   claim every link in layout.links {
     if could_explain_all(layout, link) { result.tasks.size <= 1 }
   }
@@ -112,6 +113,7 @@ pub fn Audit.of(layout: Layout) -> Audit {
     invariant suspects.size == layout.links[..at].count(done => is_in_doubt(layout, done))
     invariant cleared + suspects.size + unchecked.size == at
     invariant are_suspects_among(suspects, layout.links[..at], layout)
+    invariant suspects.strictly_sorted((a, b) => a.link.id < b.link.id)
     invariant unchecked == layout.links[..at].filter(done => is_on_no_loop(layout, done))
 
     prove is_on_no_loop(layout, link) == not (on_passing_loop.has(link) or reported.has(link))
@@ -385,4 +387,17 @@ pub spec fn is_true_to(real: Map<Scan, Pose>, link: Link) -> Bool {
   real.get(link.from) is some(from)
     and real.get(link.to) is some(to)
     and fits_exactly(from, link.offset, to)
+}
+
+// The journals may differ in their order, their retractions and the links that those withdrew.
+pub proof fn same_links_give_same_audit(a: Journal, b: Journal, tolerance: Distance) {
+  require every link: Link { a.is_standing(link) == b.is_standing(link) }
+  claim if Layout.of(a, tolerance) returns first and Layout.of(b, tolerance) returns second {
+    if Audit.of(first) returns one and Audit.of(second) returns other { one == other }
+  }
+
+  same_links_give_same_positions(a, b, tolerance)
+  if Layout.of(a, tolerance) returns first and Layout.of(b, tolerance) returns second {
+    lone_scans_are_ignored(first, second)
+  }
 }
