@@ -103,6 +103,15 @@ fn describe_loop(layout: Layout, conflict: Conflict) -> Text {
 }
 
 pub fn print_audit(owners: [Text], layout: Layout, print: fn(Str)) {
+  // Every task and unchecked link is printed, and no other.
+  claim every task in Audit.of(layout).tasks { print_task(task: task) returned _ }
+  claim before print_task(shown, task, _) {
+    identical(shown, layout) and Audit.of(layout).tasks.has(task)
+  }
+
+  claim every listed in Audit.of(layout).unchecked { print_unchecked(listed: listed) returned _ }
+  claim before print_unchecked(listed, _) { Audit.of(layout).unchecked.has(listed) }
+
   Audit { cleared, in_doubt, tasks, unchecked } = Audit.of(layout)
   counts = [
     layout.links.size.with_noun("link", "links"),

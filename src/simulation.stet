@@ -84,6 +84,17 @@ fn Simulation.play(edit self, event: Event, print: fn(Str)) {
     (old self).is_layout_of(shown, owners, tolerance)
   }
 
+  // An audit is of the laptop's own layout, and changes nothing.
+  claim if event is :audit(name) {
+    was_audited(name) and identical(self, old self)
+  } else {
+    print_audit never called
+  }
+
+  claim before print_audit(owners, shown, _) {
+    (old self).is_layout_of(shown, owners, old @settings.tolerance)
+  }
+
   match event {
     :join(name) => {
       if @laptops.has(name) { panic("a script can't declare a laptop twice") }
@@ -182,10 +193,21 @@ fn Simulation.show_all(self, print: fn(Str)) {
   claim every name, _ in @laptops { was_shown(name) }
   claim before print_layout(owners, shown, tolerance, _) { @is_layout_of(shown, owners, tolerance) }
 
+  // The same goes for audits, if they were asked for.
+  claim if @settings.prints_audits {
+    every name, _ in @laptops { was_audited(name) }
+  } else {
+    print_audit never called
+  }
+
+  claim before print_audit(owners, shown, _) { @is_layout_of(shown, owners, @settings.tolerance) }
+
   views = @views()
   for at, view in views {
     invariant every done in views[..at] {
-      every name in done.owners { was_shown(name) }
+      every name in done.owners {
+        was_shown(name) and (was_audited(name) or not @settings.prints_audits)
+      }
     }
 
     print_layout(view.owners, view.layout, @settings.tolerance, print)
@@ -202,6 +224,10 @@ spec fn Simulation.is_layout_of(self, shown: Layout, owners: [Text], tolerance: 
 
 spec fn was_shown(name: Text) -> Bool {
   any print_layout(owners, _, _, _) returned _ { owners.has(name) }
+}
+
+spec fn was_audited(name: Text) -> Bool {
+  any print_audit(owners, _, _) returned _ { owners.has(name) }
 }
 
 data View { layout: Layout, owners: List<Text> }
