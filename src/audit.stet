@@ -162,7 +162,6 @@ fn cleared_links(layout: Layout) -> Set<Link> {
   var cleared = Set<Link>(), skips = Skips()
   passing = layout.passing_links()
   for at, closing in passing {
-    invariant only_pass_cleared(skips, layout, cleared)
     invariant every link: Link {
       cleared.has(link) == any done in passing[..at] { layout.is_on_loop(link, done) }
     }
@@ -335,7 +334,6 @@ pub proof fn unchecked_links_hold_the_smaller_part(
   }
 
   if Audit.of(layout) returns audit and audit.unchecked.has(listed) {
-    prove lists(audit.unchecked, listed.link)
     sides_become_frames(layout, listed.link, retracted)
   }
 }

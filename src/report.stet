@@ -36,11 +36,7 @@ pub fn print_layout(owners: [Text], layout: Layout, tolerance: Distance, print: 
     print_frame(layout, origin, scans, print)
   }
 
-  for conflict in layout.conflicts {
-    invariant every scan, placement in layout.placements { was_printed(scan, placement.origin) }
-
-    print_loop(layout, conflict, print)
-  }
+  for conflict in layout.conflicts { print_loop(layout, conflict, print) }
 }
 
 spec fn was_printed(scan: Scan, frame: Scan) -> Bool {

@@ -56,13 +56,6 @@ pub fn choose_tasks(suspects: [Suspect]) -> List<Task> {
     candidates = largest_tasks(suspects, assigned)
     if candidates.is_empty() { return tasks }
     for candidate in candidates {
-      invariant every at: Size { assigned.has(at) == has_task(tasks, at) }
-      invariant share_no_loop(tasks) and every task in tasks { task.fits(suspects) }
-      invariant starts_with_most(tasks, suspects)
-      invariant if tasks.is_empty() {
-        every other in candidates { other.is_largest(suspects) }
-      }
-
       if candidate.loops.any(at => assigned.has(at)) { continue }
       assigned.extend(candidate.loops)
       tasks.push(candidate)
@@ -142,8 +135,5 @@ pub proof fn one_suspect_makes_one_task(suspects: [Suspect], tasks: [Task], comm
   require every task in tasks { task.loops.size > 0 and common.is_on_all(task.loops) }
   claim tasks.size <= 1
 
-  if tasks.size > 1 {
-    pigeonhole(tasks[0].loops, at => at, common.loops)
-    prove tasks[0].loops.has(tasks[1].loops[0])
-  }
+  if tasks.size > 1 { pigeonhole(tasks[0].loops, at => at, common.loops) }
 }

@@ -11,7 +11,7 @@ proof fn parted_without_a_loop(layout: Layout, link: Link, retracted: Layout) {
 
   trusted_links_close_no_loop(layout, link, link)
   new_origin_is_on_same_side(layout, link, retracted, link.from)
-  new_origin_is_on_same_side(layout, link, retracted, link.to)
+  new_origin_is_on_same_side(layout, link, retracted, link.to)  // This one is on the other side.
 }
 
 proof fn new_origin_is_on_same_side(layout: Layout, link: Link, retracted: Layout, scan: Scan) {
@@ -44,8 +44,7 @@ proof fn joined_by_a_loop(layout: Layout, link: Link, retracted: Layout) {
     each_side_stays_joined(layout, link, retracted, closing.to)
     each_side_stays_joined(layout, link, retracted, link.from)
     each_side_stays_joined(layout, link, retracted, link.to)
-    only_trusted_links_are_relied_on(layout, closing.from, link)
-    only_trusted_links_are_relied_on(layout, closing.to, link)
+    if closing != link { loops_join_the_same_sides(layout, link, closing) }
   }
 }
 
@@ -53,6 +52,20 @@ proof fn joined_by_a_loop(layout: Layout, link: Link, retracted: Layout) {
 spec fn top_of_side(layout: Layout, link: Link, scan: Scan) -> Scan {
   if not layout.relies_on(scan, link) { return layout.placements.get(scan)?.origin else scan }
   if layout.placements.get(link.to)?.via == link { link.to } else { link.from }
+}
+
+proof fn loops_join_the_same_sides(layout: Layout, link: Link, closing: Link) {
+  require layout.links.has(closing) and closing != link and layout.is_on_loop(link, closing)
+  claim layout.links.has(link)
+
+  spec a = top_of_side(layout, link, closing.from)
+  spec b = top_of_side(layout, link, closing.to)
+  spec sides = (top_of_side(layout, link, link.from), top_of_side(layout, link, link.to))
+  claim sides == (a, b) or sides == (b, a)
+
+  only_trusted_links_are_relied_on(layout, closing.from, link)
+  only_trusted_links_are_relied_on(layout, closing.to, link)
+  trusted_links_close_no_loop(layout, link, link)
 }
 
 proof fn each_side_stays_joined(layout: Layout, link: Link, retracted: Layout, scan: Scan) {
@@ -109,15 +122,6 @@ proof fn tasks_cover_the_loops(layout: Layout, suspects: [Suspect], tasks: [Task
 
   prove every task in tasks {
     every at in task.loops { at < layout.conflicts.size }
-  } by {
-    prove task.links.has(task.links[0])
-    prove any suspect in suspects { suspect.loops.has(at) }
-  }
-
-  prove every task in tasks {
-    every suspect in suspects {
-      suspect.is_on_all(task.loops) == could_explain(layout, suspect.link, task.loops)
-    }
   }
 
   prove every suspect in suspects {

@@ -119,7 +119,6 @@ proof fn size_of_way(layout: Layout, top: Scan, next: Scan) {
 
   scans = layout.placements.keys()
   if top == next {
-    prove scans.count(scan => scan == top) == 1
     count_same(scans, scan => way_down(layout, top, scan) == next, scan => scan == top)
   } else if is_placed_from(layout, next, top) {
     prove every scan in scans {
@@ -171,8 +170,8 @@ proof fn sides_are_branches(layout: Layout, link: Link) {
         == share_frame(layout.placements, scan, link.from)
       and (share_frame(layout.placements, scan, link.from) or not layout.relies_on(scan, link))
   } by {
-    branch_members(layout, top, scan)
-    branch_members(layout, origin, scan)
+    branch_members(layout, top, scan)     // This branch is the far side.
+    branch_members(layout, origin, scan)  // This one is the whole group.
     only_trusted_links_are_relied_on(layout, scan, link)
   }
 
@@ -231,8 +230,8 @@ proof fn sides_become_frames(layout: Layout, link: Link, retracted: Layout) {
       and share_frame(retracted.placements, scan, near)
         == (share_frame(layout.placements, scan, link.from) and not layout.relies_on(scan, link))
   } by {
-    only_one_side_shares_a_frame(layout, link, retracted, scan, far)
     only_one_side_shares_a_frame(layout, link, retracted, scan, near)
+    only_one_side_shares_a_frame(layout, link, retracted, scan, far)  // Likewise for the far side.
     only_trusted_links_are_relied_on(layout, scan, link)
   }
 

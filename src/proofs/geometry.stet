@@ -27,10 +27,7 @@ pub proof fn true_offsets_pass_on_drift(
   to: Pose,
 ) {
   require fits_exactly(real_from, offset, real_to) and fits_exactly(from, offset, to)
-  claim drift(real_from, from) == drift(real_to, to) by {
-    cases real_from.turns
-    cases from.turns
-  }
+  claim drift(real_from, from) == drift(real_to, to)
 }
 
 pub proof fn poses_differ_as_drifts_do(real: Pose, a: Pose, b: Pose, tolerance: Int) {

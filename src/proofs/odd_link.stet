@@ -42,7 +42,6 @@ proof fn odd_link_explains_all(
   }
 
   first = layout.conflicts[0].link
-  prove layout.is_on_loop(odd, first)
   closing_link_is_in_doubt(layout, 0)
   only_trusted_links_are_relied_on(layout, first.from, odd)
   only_trusted_links_are_relied_on(layout, first.to, odd)
@@ -79,14 +78,9 @@ proof fn only_crossing_loops_drift(
   each_side_drifts_as_one(layout, real, odd, closing.from)
   each_side_drifts_as_one(layout, real, odd, closing.to)
   if layout.is_on_loop(odd, closing) {
-    only_trusted_links_are_relied_on(layout, closing.from, odd)
-    only_trusted_links_are_relied_on(layout, closing.to, odd)
-    trusted_links_close_no_loop(layout, odd, odd)
+    loops_join_the_same_sides(layout, odd, closing)
     each_side_drifts_as_one(layout, real, odd, odd.from)
     each_side_drifts_as_one(layout, real, odd, odd.to)
-    (a, b) = (top_of_side(layout, odd, closing.from), top_of_side(layout, odd, closing.to))
-    (c, d) = (top_of_side(layout, odd, odd.from), top_of_side(layout, odd, odd.to))
-    prove (a == c and b == d) or (a == d and b == c)
   } else {
     prove top_of_side(layout, odd, closing.from) == top_of_side(layout, odd, closing.to)
   }

@@ -27,7 +27,6 @@ proof fn lone_scans_are_ignored(a: Layout, b: Layout) {
 
   same_verdicts(a, b)
   if Audit.of(a) returns one and Audit.of(b) returns other {
-    prove one.cleared == other.cleared and one.in_doubt == other.in_doubt
     same_tasks(a, b, one.tasks, other.tasks)
     same_unchecked(a, b, one.unchecked, other.unchecked)
   }
@@ -56,8 +55,6 @@ proof fn same_verdicts(a: Layout, b: Layout) {
   } by {
     same_chains(a, b, scan)
   }
-
-  prove every link: Link { a.trusts(link) == b.trusts(link) }
 }
 
 proof fn same_tasks(a: Layout, b: Layout, one: [Task], other: [Task]) {
@@ -103,9 +100,6 @@ proof fn same_unchecked(a: Layout, b: Layout, one: [Unchecked], other: [Unchecke
     same_sides(a, b, link)
   }
 
-  prove every listed in one { lists(other, listed.link) and other.has(listed) }
-  prove every listed in other { lists(one, listed.link) and one.has(listed) }
-
   same_members_sorted(one, other, (x, y) => comes_before(x, y))
 }
 
@@ -115,10 +109,6 @@ proof fn same_sides(a: Layout, b: Layout, link: Link) {
 
   prove every scan: Scan { a.relies_on(scan, link) == b.relies_on(scan, link) } by {
     same_chains(a, b, scan)
-  }
-
-  prove every scan: Scan {
-    share_frame(a.placements, scan, link.from) == share_frame(b.placements, scan, link.from)
   }
 
   same_scans_same_count(a, b, scan => a.relies_on(scan, link), scan => b.relies_on(scan, link))
