@@ -40,16 +40,46 @@ proof fn joined_by_a_loop(layout: Layout, link: Link, retracted: Layout) {
       share_frame(retracted.placements, link.from, link.to)
     }
   } by {
-    each_side_stays_joined(layout, link, retracted, closing.from)
-    each_side_stays_joined(layout, link, retracted, closing.to)
-    each_side_stays_joined(layout, link, retracted, link.from)
-    each_side_stays_joined(layout, link, retracted, link.to)
-    if closing != link { loops_join_the_same_sides(layout, link, closing) }
+    if closing == link {
+      joined_by_trusted_links(layout, link, retracted)
+    } else {
+      joined_by_closing_link(layout, link, retracted, closing)
+    }
   }
+}
+
+proof fn joined_by_trusted_links(layout: Layout, unused: Link, retracted: Layout) {
+  require layout.links.has(unused)
+    and lacks_only(retracted, layout, unused)
+    and not layout.trusts(unused)
+  claim share_frame(retracted.placements, unused.from, unused.to)
+
+  // Both of its scans keep their chains to the origin.
+  prove every scan in [unused.from, unused.to] {
+    share_frame(retracted.placements, scan, layout.placements[scan].origin)
+  } by {
+    only_trusted_links_are_relied_on(layout, scan, unused)
+    each_side_stays_joined(layout, unused, retracted, scan)
+  }
+}
+
+proof fn joined_by_closing_link(layout: Layout, link: Link, retracted: Layout, closing: Link) {
+  require lacks_only(retracted, layout, link)
+    and retracted.links.has(closing)
+    and layout.is_on_loop(link, closing)
+  claim share_frame(retracted.placements, link.from, link.to)
+
+  loops_join_the_same_sides(layout, link, closing)
+  prove share_frame(retracted.placements, closing.from, closing.to)
+  each_side_stays_joined(layout, link, retracted, closing.from)
+  each_side_stays_joined(layout, link, retracted, closing.to)
+  each_side_stays_joined(layout, link, retracted, link.from)
+  each_side_stays_joined(layout, link, retracted, link.to)
 }
 
 // The scan nearest the origin on this scan's side of the link.
 spec fn top_of_side(layout: Layout, link: Link, scan: Scan) -> Scan {
+  opaque
   if not layout.relies_on(scan, link) { return layout.placements.get(scan)?.origin else scan }
   if layout.placements.get(link.to)?.via == link { link.to } else { link.from }
 }
