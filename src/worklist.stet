@@ -85,12 +85,12 @@ fn largest_tasks(suspects: [Suspect], assigned: Set<Size>) -> List<Task> {
     every task in result { task.is_largest(suspects) }
   }
 
-  most = suspects.map(suspect => suspect.waiting(assigned).size).max() else 0
+  most = suspects.map(suspect => suspect.count_waiting(assigned)).max() else 0
   prove every suspect in suspects { suspect.waiting(assigned).size <= most }
   if most == 0 { return [] }
 
   // No suspect is on more than `most`, so any that's on all of a group's loops is in that group.
-  leaders = suspects.filter(suspect => suspect.waiting(assigned).size == most)
+  leaders = suspects.filter(suspect => suspect.count_waiting(assigned) == most)
   var tasks = List<Task>()
   for loops, group in leaders.group_by(suspect => suspect.waiting(assigned)) {
     invariant every task in tasks {
@@ -118,6 +118,13 @@ fn Suspect.waiting(self, assigned: Set<Size>) -> List<Size> {
   claim if @loops.strictly_sorted((a, b) => a < b) { result.strictly_sorted((a, b) => a < b) }
 
   @loops.filter(at => not assigned.has(at))
+}
+
+// Every round counts for every suspect, so this makes no list.
+fn Suspect.count_waiting(self, assigned: Set<Size>) -> Int {
+  claim result == @waiting(assigned).size
+
+  @loops.count(at => not assigned.has(at))
 }
 
 proof fn no_larger_superset(some_loops: [Size], all_loops: [Size]) {
