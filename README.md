@@ -12,6 +12,7 @@ messages and crashes, and a command that drives them.
     stet build
     tmp/main run examples/tomb.survey
     tmp/main run examples/tomb.survey --tolerance 4 --seed 2 --messages
+    tmp/main run examples/tomb.survey --audit
     tmp/main invent --seed 7 --scans 30 | tmp/main run
 
 `run` plays a script, and `invent` writes a random one. The tolerance is 10 mm by default, the seed
@@ -58,8 +59,47 @@ option or a file that it can't read, and with 101 if it can't write its output.
 | `faults loss P delay P repeat P` | Sets the radio's chance of each fault, in percent. Those left out are 0. They're tried in this order, and a message suffers one at most, so `loss 50 delay 50` delays a quarter of them. |
 | `sync` | All the laptops meet by cable, with no faults. |
 | `show LAPTOP` | Prints that laptop's positions, groups and loops now. |
+| `audit LAPTOP` | Prints an audit of that laptop's remaining links now. |
 
 A `#` starts a comment. Lines end with LF or CR LF, and any other line break inside one is refused.
+
+## Working from an audit
+
+An audit is the next day's work list. The script line `audit LAPTOP` prints one, and `run --audit`
+prints one after each block of the final report. In the script above, `audit amal` after the first
+`meet` prints:
+
+    == audit of amal: 4 links, 0 cleared, 3 in doubt, 1 unchecked
+    measure again, for 1 loop closed by amal:1
+      amal:1, from door to hall
+      amal:2, from hall to well
+      badr:1, from door to well
+    unchecked badr:2, from well to crypt, holds 1 scan
+
+Each unused link closes one loop with trusted links, and that loop passes unless it's reported. A link
+is *cleared* if it's on a loop that passes, *in doubt* if it's only on reported loops, and *unchecked*
+if it's on no loop.
+
+1. **Do each `measure again` task.** Measure its links until you find one that's wrong, then retract
+   that link and record the new measurement. Each task takes the link in doubt that's on the most
+   reported loops with no task yet, or the first by id in a tie, and lists all the links in doubt that
+   are on every one of those loops.
+2. **Check the unchecked links, from the top.** A mistake in one moves scans with no loop reported.
+   Retracting it would split its group, and it *holds* the scans of the smaller part. Keep the link,
+   and record another between those parts, even between the same two scans. That puts it on a loop.
+3. **Audit again.** With several wrong links, or a miss near the tolerance, a wrong link may be cleared
+   or left out of the tasks.
+
+Here badr:1 turns out to be wrong, so these lines:
+
+    retract amal badr:1
+    link amal door well 4002 1001 -500 1
+    link amal well crypt 0 0 -3004 0
+    audit amal
+
+give:
+
+    == audit of amal: 5 links, 5 cleared, 0 in doubt, 0 unchecked
 
 ## What's proved
 
@@ -79,6 +119,19 @@ Positions and loops:
   tolerance or by a turn. Its miss is the true distance, rounded up, and the fewest quarter turns.
 - The loop that's traced for a reported link starts with that link, and returns to its start by
   trusted links.
+
+Audits:
+
+- Each remaining link is counted once, as cleared, in doubt or unchecked, by the rules above.
+- A link is listed as unchecked if, and only if, retracting it would split its group. It holds the
+  scans of the smaller part. Those that hold most come first, and then they go by id.
+- Every reported loop is in exactly one task, and every task lists a link. A task lists all the links
+  in doubt that are on every one of its loops, and no other.
+- If all the remaining links but one agree exactly, there's at most one task, and it lists the odd link
+  out. That holds at every tolerance.
+- Laptops with the same remaining links, and the same tolerance, work out the same audit.
+- An `audit` line changes no laptop, nor the radio. A laptop is only ever audited on the layout that it
+  works out itself. The final report audits every laptop if it's asked to, and otherwise none.
 
 Laptops and contacts:
 
@@ -111,14 +164,17 @@ Reports:
   and no other. The cells of a scan's row hold its name, position and turns.
 - The final report has every laptop. There and after `show`, a laptop is only ever listed with the
   layout that it works out itself, so laptops that are listed together agree.
-- These proofs stop at the calls that print one frame, one loop or one layout. They don't cover the
-  text that those calls write.
+- A printed audit goes through every task and every unchecked link, and no other.
+- These proofs stop at the calls that print one frame, loop, layout, task or unchecked link. They don't
+  cover the text that those calls write, or an audit's heading.
 
 ## What's only tested
 
 - The printed text. One test reads back the reports of generated surveys, and checks each position,
   frame, "placed from", loop and count against each laptop's journal. The lines that tell of each
-  event are checked on examples.
+  event, and the text of audits, are checked on examples.
+- That tasks are chosen by most loops and then by id, and the order of a task's loops and links. Whole
+  audits of generated surveys are compared with a slow model's.
 - Which of several equally short chains is trusted, and that a loop visits no scan twice.
 - That contacts end, and that laptops come to hold the same entries despite lost messages and contacts
   that are cut short. Also that retractions are sent first.
@@ -133,6 +189,11 @@ disk is simulated in memory, and a save is taken to be all or nothing.
 ## The code
 
 Start with src/laptop.stet, which has the protocol, and src/layout.stet, which has the main claims.
-src/proofs/radio.stet says why a contact leaves two laptops with the same entries.
+src/audit.stet has the audit and its claims, and src/worklist.stet chooses the tasks. src/proofs/ has
+the longer arguments, such as why a contact leaves two laptops with the same entries.
+
 A laptop reads its whole journal for each summary, so a run's time grows with links times contacts.
 10,000 scans and 5,000 contacts among five laptops take about 4 seconds.
+An audit of them adds a few hundredths of a second. It keeps the reported loops in memory, though, so
+if thousands of loops miss and each has thousands of links, it needs more memory than their printed
+text would fill, and takes about twice as long as printing them.
