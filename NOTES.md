@@ -1,7 +1,9 @@
 # Notes
 
 ## Open questions about the spec
-None. The owner has settled the earlier ones, and they're among the rules below.
+- Should `near` say when the laptop has other groups? Their scans may be close by in the tomb, but
+  their positions are in other frames, so no distance to them is known, and listing them would break
+  rule 3. For now it leaves them out without a word.
 
 ## Rules that must always hold
 1. Laptops with the same remaining links show exactly the same positions, whatever order those
@@ -19,7 +21,11 @@ None. The owner has settled the earlier ones, and they're among the rules below.
 10. Every reported loop is in exactly one of an audit's tasks, and every task lists a link. If all the
     remaining links but one agree exactly, there's at most one task, and it lists the odd link out.
 11. Laptops with the same remaining links give the same audit, but for their names.
-12. An audit changes nothing.
+12. An audit changes nothing, and nor does `near`.
+13. Going from a scan by the four numbers that `near` lists for another gives exactly the position and
+    turns that `show` prints for that other scan.
+14. If `near` lists B for A, then it lists A for B at the same distance, for the same laptop, moment
+    and MM.
 
 ## Other rules that a user would notice
 The owner has settled these:
@@ -49,6 +55,10 @@ The rest:
   equally many scans. "From" and "to" are as they were recorded.
 - `--audit` doesn't affect `show`. Laptops that are printed apart get an audit each, even if those are
   the same.
+- `near` lists scans whichever way they face, and whether or not a link already joins them to SCAN.
+- A laptop has heard of each scan that `show` prints. So `near` gives `0 scans`, and not "no such scan",
+  for one whose links are all retracted.
+- MM is read like a script's other numbers, so `+5` and `005` are both 5, and are printed as 5.
 - Of equally short chains, the one whose ids come first is trusted, reading from the origin. Ids are
   ordered by author, and then by number.
 - Origins and trusted links are chosen afresh each time, so a new link can move a whole frame.
