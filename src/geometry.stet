@@ -7,6 +7,9 @@ pub type Turns = Int where 0 <= it <= 3
 
 pub type Distance = Int where it >= 0
 
+// How far to look around a pose. An Offset can reach anything that's this near.
+pub type Radius = Int where 0 <= it <= i32.max_value()
+
 // Where one scan sits relative to another, along that other scan's own axes. Its parts are narrower
 // than a Pose's, so that it would take billions of links to overflow one.
 pub data Offset { x: i32 = 0, y: i32 = 0, z: i32 = 0, turns: Turns = 0 }
@@ -91,10 +94,21 @@ pub fn miss_beyond(a: Pose, b: Pose, tolerance: Distance) -> Miss? {
   // Nobody is shown a miss that looks as if it were allowed.
   claim if result is some(miss) { miss.distance > tolerance or miss.turns > 0 }
 
-  squared = square(a.x - b.x) + square(a.y - b.y) + square(a.z - b.z)
+  squared = squared_gap(a, b)
   turns = (a.turns - b.turns).abs()
   if turns == 0 and squared <= square(tolerance) { return none }
   Miss { distance: root_rounded_up(squared), turns: min(turns, 4 - turns) }
+}
+
+// The straight-line distance, rounded up, or none if it's beyond the radius. Turns don't count.
+pub fn distance_within(a: Pose, b: Pose, radius: Radius) -> Distance? {
+  squared = squared_gap(a, b)
+  if squared > square(radius) { return none }
+  root_rounded_up(squared)
+}
+
+fn squared_gap(a: Pose, b: Pose) -> i128 {
+  square(a.x - b.x) + square(a.y - b.y) + square(a.z - b.z)
 }
 
 fn square(n: Int) -> i128 { i128(n) * n }

@@ -32,3 +32,16 @@ test "a distance whose square doesn't fit in 64 bits is still exact" {
   far = Pose { x: 3_000_000_000_000_000, y: 4_000_000_000_000_000, z: 1 }
   expect miss_beyond(Pose {}, far, 0) == Miss { distance: 5_000_000_000_000_001, turns: 0 }
 }
+
+test "a pose at exactly the radius is within it, whichever way it faces" {
+  pose = Pose { x: 2, y: -3, z: 6, turns: each(0, 1, 2, 3) }
+  expect distance_within(Pose {}, pose, 7) == 7
+  expect distance_within(Pose {}, pose, 6) is none
+  expect distance_within(Pose { x: 2, y: -3, z: 6 }, pose, 0) == 0
+}
+
+test "a fraction of a millimeter counts even at the largest radius" {
+  radius = 2_147_483_647
+  expect distance_within(Pose {}, Pose { x: radius - 1, y: 1 }, radius) == radius
+  expect distance_within(Pose {}, Pose { x: radius, y: 1 }, radius) is none
+}
