@@ -1,10 +1,11 @@
-// Shows a layout, or its audit, as text. It's printed as it's made, since a large survey can have
-// many long loops.
+// Shows a layout, its audit or a scan's neighbors as text. It's printed as it's made, since a large
+// survey can have many long loops.
 import unicode
 import ./audit { Audit, Unchecked }
-import ./geometry { Distance, Miss, Pose }
+import ./geometry { Distance, Miss, Offset, Pose, Radius }
 import ./journal { Link, Scan }
 import ./layout { Conflict, Layout }
+import ./nearby { Neighbor, neighbors_of }
 import ./worklist { Task }
 
 // `owners` are the laptops that have this layout.
@@ -133,3 +134,16 @@ fn print_unchecked(listed: Unchecked, print: fn(Str)) {
 }
 
 fn describe_link(link: Link) -> Text { "{link.id}, from {link.from} to {link.to}" }
+
+pub fn print_nearby(owner: Str, layout: Layout, center: Scan, radius: Radius, print: fn(Str)) {
+  neighbors = neighbors_of(layout, center, radius)
+    else return print("{owner} can't look near {center}: it has no such scan")
+  count = neighbors.size.with_noun("scan", "scans")
+  print("== near {center}, for {owner}: {count} within {radius} mm")
+  for neighbor in neighbors { print_neighbor(neighbor, print) }
+}
+
+fn print_neighbor(neighbor: Neighbor, print: fn(Str)) {
+  Offset { x, y, z, turns } = neighbor.offset
+  print("  {neighbor.scan}, {neighbor.distance} mm away, at {x} {y} {z} {turns}")
+}

@@ -1,7 +1,7 @@
 // Reads the script of a survey, which has one event on each line. README.md describes the format.
 import unicode
-import ./geometry { Offset, Turns }
-import ./journal { EntryId, EntryNumber, Measurement }
+import ./geometry { Offset, Radius, Turns }
+import ./journal { EntryId, EntryNumber, Measurement, Scan }
 import ./radio { Contact, Faults, Percent }
 
 pub type Event =
@@ -13,6 +13,7 @@ pub type Event =
   | sync
   | show(laptop: Text)
   | audit(laptop: Text)
+  | near(laptop: Text, center: Scan, Radius)
 
 // An event only names laptops that have joined by then.
 pub type Script { laptops: Set<Text>, pub readonly events: List<Event> }
@@ -28,6 +29,7 @@ table Keyword | usage: Str {
   sync        | "sync"
   show        | "show LAPTOP"
   audit       | "audit LAPTOP"
+  near        | "near LAPTOP SCAN MM"
 }
 
 fn Keyword.misused(self) -> BadLine { BadLine { reason: "expected `{@usage}`" } }
@@ -72,6 +74,7 @@ pub fn Script.add_line(edit self, line: [u8]) {
     (:sync, []) => @events.push(:sync)
     (:show, [name]) => @events.push(:show(@laptop(name)))
     (:audit, [name]) => @events.push(:audit(@laptop(name)))
+    (:near, [name, scan, radius]) => @events.push(:near(@laptop(name), scan, parse_radius(radius)))
     else => fail keyword.misused()
   }
 }
@@ -152,6 +155,10 @@ fn parse_length(word: Str) -> i32 {
       "a whole number of millimeters that fits in 32 bits",
     )
   )
+}
+
+fn parse_radius(word: Str) -> Radius {
+  parse_number(word, 0, i32.max_value(), "a whole number of millimeters from 0 to 2147483647")
 }
 
 // Larger numbers are refused, since they're probably degrees.

@@ -24,6 +24,8 @@ test "reads each kind of line" {
   expect parse("\tsync  # back at camp") == [:sync]
   expect parse("show carla") == [:show("carla")]
   expect parse("audit carla") == [:audit("carla")]
+  expect parse("near carla well 0") == [:near("carla", "well", 0)]
+  expect parse("near amal مدخل +2147483647") == [:near("amal", "مدخل", 2_147_483_647)]
   expect parse("# show carla").is_empty() and parse("").is_empty()
 }
 
@@ -39,13 +41,18 @@ fn refusal(line: [u8]) -> Text {
 }
 
 test refusal {
-  "dig"                        => "`dig` isn't one of: laptops, link, retract, meet, faults, sync, show, audit"
+  "dig"                        => "`dig` isn't one of: laptops, link, retract, meet, faults, sync, show, audit, near"
   "laptops"                    => "expected `laptops NAME...`"
   "laptops dina amal"          => "there's already a laptop called `amal`"
   "show dina"                  => "`dina` isn't on an earlier `laptops` line"
   "audit dina"                 => "`dina` isn't on an earlier `laptops` line"
   "audit"                      => "expected `audit LAPTOP`"
   "audit amal badr"            => "expected `audit LAPTOP`"
+  "near dina a 5"              => "`dina` isn't on an earlier `laptops` line"
+  "near amal a"                => "expected `near LAPTOP SCAN MM`"
+  "near amal a 5 mm"           => "expected `near LAPTOP SCAN MM`"
+  "near amal a 1.5"            => "`1.5` isn't a whole number of millimeters from 0 to 2147483647"
+  "near amal a 1,200"          => "`1,200` isn't a whole number of millimeters from 0 to 2147483647"
   "link amal a b 1 2 3"        => "expected `link LAPTOP FROM TO X Y Z TURNS`"
   "link amal a a 0 0 0 0"      => "a link needs two different scans"
   "link amal a b 1.5 0 0 0"    => "`1.5` isn't a whole number of millimeters that fits in 32 bits"
@@ -65,6 +72,7 @@ test refusal {
 }
 
 expect parse("link amal a b 0 0 2147483648 0") fails BadLine { .. }
+expect parse("near amal a 2147483648") fails BadLine { .. }
 expect parse("meet amal badr for") fails BadLine { .. }
 
 fn chars_with(properties: [Str]) -> Set<Char> {
@@ -85,7 +93,12 @@ fn unseen_chars() -> Set<Char> {
 
 // Every place where a script can bring in a new name.
 fn lines_naming(name: Str) -> List<Text> {
-  ["laptops {name}", "link amal {name} b 0 0 0 0", "link amal a {name} 0 0 0 0"]
+  [
+    "laptops {name}",
+    "link amal {name} b 0 0 0 0",
+    "link amal a {name} 0 0 0 0",
+    "near amal {name} 0",
+  ]
 }
 
 test "a name never holds a character that can't be seen" {

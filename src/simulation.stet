@@ -3,7 +3,7 @@ import ./geometry { Distance }
 import ./laptop { Laptop, Message }
 import ./layout { Layout }
 import ./radio { Contact, Laptops, Radio, Tally, are_consistent, have_same_entries }
-import ./report { print_audit, print_layout }
+import ./report { print_audit, print_layout, print_nearby }
 import ./script { Event, Script }
 
 pub data Settings {
@@ -119,6 +119,7 @@ fn Simulation.play(edit self, event: Event, print: fn(Str)) {
     }
     :show(name) => print_layout([name], @layout(name), @settings.tolerance, print)
     :audit(name) => print_audit([name], @layout(name), print)
+    :near(name, center, radius) => print_nearby(name, @layout(name), center, radius, print)
   }
 }
 
