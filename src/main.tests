@@ -698,3 +698,17 @@ test "a negative limit for `near` is refused" with scenarios {
     expect run_command("run", input: input) == CommandResult { exit_code: 1, stderr }
   })
 }
+
+test "`near` changes nothing else that's printed" with scenarios {
+  input = tomb_survey.utf8_lossy().replace("\n", "\nnear amal burial 9000\nnear badr burial 9000\n")
+  with_tool(() => {
+    stdout = run_command("run --messages --audit", input: input).stdout
+    rest = stdout.lines().filter(line => {
+      line.words().list() is not ["==", "near", ..]
+        | [_, "can't", "look", ..]
+        | [_, _, "mm", "away,", ..]
+    })
+
+    expect rest == run_command("run tomb --messages --audit").stdout.lines()
+  })
+}

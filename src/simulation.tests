@@ -1,6 +1,6 @@
 // Plays generated surveys, reads back what's printed at the end, and checks it against each
-// laptop's journal.
-import ./geometry { Offset, Pose }
+// laptop's journal. What `near` prints is checked against what `show` does.
+import ./geometry { Offset, Pose, Radius }
 import ./journal { EntryId, Link, Measurement }
 import ./samples { Nudge, Room }
 
@@ -121,7 +121,7 @@ fn expect_counts(section: Section, tolerance: Int) {
     == [section.rows.size, frames.size, section.loops.size, tolerance]
 }
 
-fn expect_true_report(steps: [(Team, Step)], tolerance: Distance) {
+fn played(steps: [(Team, Step)], tolerance: Distance) -> Simulation {
   var simulation = Simulation(Settings { tolerance, seed: 1, prints_messages: false })
   for team in Team.all {
     simulation.play(:join(team.name), _ => {})
@@ -133,7 +133,11 @@ fn expect_true_report(steps: [(Team, Step)], tolerance: Distance) {
     }
   }
 
-  var lines = List<Text>()
+  simulation
+}
+
+fn expect_true_report(steps: [(Team, Step)], tolerance: Distance) {
+  var simulation = played(steps, tolerance), lines = List<Text>()
   simulation.show_all(line => lines.push(line))
   sections = read_back(lines)
   expect sections.flat_map(section => section.owners()).sorted() == ["amal", "badr", "carla"]
@@ -178,4 +182,48 @@ test "laptops with the same positions are shown apart if their loops differ" {
     ],
     0,
   )
+}
+
+fn Simulation.printed_by(edit self, event: Event) -> List<Text> {
+  var lines = List<Text>()
+  @play(event, line => lines.push(line))
+  lines
+}
+
+// Works out the lines by hand from the printed positions, as a surveyor would.
+fn Section.near_lines(self, owner: Str, center: Str, radius: Int) -> List<Text> {
+  here = @rows.get(center) else return ["{owner} can't look near {center}: it has no such scan"]
+  var found = List<(Int, Text, Text)>()
+  for scan, row in @rows {
+    var x = row.pose.x - here.pose.x, y = row.pose.y - here.pose.y, turns = row.pose.turns
+    z = row.pose.z - here.pose.z
+    squared = [x, y, z].sum(gap => i128(gap) * gap)
+    if scan == center or row.frame != here.frame or squared > radius * radius { continue }
+
+    // Turn the whole frame back until the center faces along the x axis.
+    for _ in 0..here.pose.turns { (x, y, turns) = (y, -x, (turns + 3) % 4) }
+    distance = if squared == 0 { 0 } else { Int(squared - 1).isqrt() + 1 }
+    found.push((distance, scan, "{x} {y} {z} {turns}"))
+  }
+
+  noun = if found.size == 1 { "scan" } else { "scans" }
+  var lines: List<Text> = ["== near {center}, for {owner}: {found.size} {noun} within {radius} mm"]
+  for (distance, scan, numbers) in found.sorted() {
+    lines.push("  {scan}, {distance} mm away, at {numbers}")
+  }
+
+  lines
+}
+
+test "`near` agrees with `show`" (steps: List<(Team, Step)>, radius: Radius) {
+  var simulation = played(steps, 0)
+  for team in Team.all {
+    shown = read_back(simulation.printed_by(:show(team.name)))[0]
+    for room in Room.all {
+      for limit in [0, 3, radius, 2_147_483_647] {
+        expect simulation.printed_by(:near(team.name, room.name, limit))
+          == shown.near_lines(team.name, room.name, limit)
+      }
+    }
+  }
 }

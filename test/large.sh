@@ -55,3 +55,26 @@ awk '/^loop closed/ { print $4 }' out | sort > reported
 awk '/^measure again/ { for (i = 8; i <= NF; i++) print $i }' out | tr -d , | sort > assigned
 [ "$(wc -l < reported)" -gt 2000 ]
 cmp reported assigned
+
+# 100,000 scans around one hub, which the largest limit only just reaches. Beyond them is a chain whose
+# distances have squares that don't fit in 64 bits, and there's a second group that mustn't be listed.
+awk 'BEGIN {
+  print "laptops amal"
+  for (i = 0; i < 100000; i++) {
+    print "link amal hub s" i, "0 -2147483647 0 1"
+    print "link amal", (i ? "t" (i - 1) : "hub"), "t" i, "2147483647 2147483647 2147483647 0"
+  }
+  print "link amal x y 1 0 0 0"
+  print "near amal hub 2147483646"
+  print "near amal hub 2147483647"
+  print "near amal s7 2147483647"
+  print "near amal t99999 2147483647"
+}' > hub
+timeout 60 "$PROGRAM" run hub > out
+expect_line '== near hub, for amal: 0 scans within 2147483646 mm'
+expect_line '== near hub, for amal: 100,000 scans within 2147483647 mm'
+expect_line '  s7, 2147483647 mm away, at 0 -2147483647 0 1'
+expect_line '== near s7, for amal: 100,000 scans within 2147483647 mm'
+expect_line '  hub, 2147483647 mm away, at 2147483647 0 0 3'
+expect_line '== near t99999, for amal: 0 scans within 2147483647 mm'
+[ "$(grep -c ' mm away, ' out)" -eq 200000 ]
