@@ -43,6 +43,14 @@ pub spec fn is_miss_between(miss: Miss, a: Pose, b: Pose) -> Bool {
     and ((a.turns + miss.turns) % 4 == b.turns or (b.turns + miss.turns) % 4 == a.turns)
 }
 
+pub spec fn are_in_reach(a: Pose, b: Pose, radius: Int) -> Bool {
+  squared_distance(a, b) <= radius * radius
+}
+
+pub spec fn is_distance_between(distance: Distance, a: Pose, b: Pose) -> Bool {
+  is_root_rounded_up(distance, squared_distance(a, b))
+}
+
 spec fn is_root_rounded_up(root: Int, squared: Int) -> Bool {
   squared <= root * root and (root == 0 or (root - 1) * (root - 1) < squared)
 }
@@ -102,6 +110,9 @@ pub fn miss_beyond(a: Pose, b: Pose, tolerance: Distance) -> Miss? {
 
 // The straight-line distance, rounded up, or none if it's beyond the radius. Turns don't count.
 pub fn distance_within(a: Pose, b: Pose, radius: Radius) -> Distance? {
+  claim (result is not none) == are_in_reach(a, b, radius)
+  claim if result is some(distance) { is_distance_between(distance, a, b) and distance <= radius }
+
   squared = squared_gap(a, b)
   if squared > square(radius) { return none }
   root_rounded_up(squared)
@@ -130,4 +141,10 @@ fn root_rounded_up(squared: i128) -> Distance {
   }
 
   low
+}
+
+pub proof fn distance_is_the_same_both_ways(a: Pose, b: Pose, out: Distance, back: Distance) {
+  claim if is_distance_between(out, a, b) and is_distance_between(back, b, a) { out == back }
+
+  prove squared_distance(a, b) == squared_distance(b, a)
 }

@@ -136,6 +136,13 @@ fn print_unchecked(listed: Unchecked, print: fn(Str)) {
 fn describe_link(link: Link) -> Text { "{link.id}, from {link.from} to {link.to}" }
 
 pub fn print_nearby(owner: Str, layout: Layout, center: Scan, radius: Radius, print: fn(Str)) {
+  // Every neighbor is printed once, in order, and no other.
+  claim print_neighbor.calls.size == (neighbors_of(layout, center, radius)?.size else 0)
+  claim before print_neighbor(neighbor, _) {
+    neighbors_of(layout, center, radius) is some(found)
+      and found.get(print_neighbor.calls.size) == neighbor
+  }
+
   neighbors = neighbors_of(layout, center, radius)
     else return print("{owner} can't look near {center}: it has no such scan")
   count = neighbors.size.with_noun("scan", "scans")

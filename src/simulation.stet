@@ -95,6 +95,18 @@ fn Simulation.play(edit self, event: Event, print: fn(Str)) {
     (old self).is_layout_of(shown, owners, old @settings.tolerance)
   }
 
+  // The same goes for a list of nearby scans.
+  claim if event is :near(name, center, radius) {
+    print_nearby(owner: name, center: center, radius: radius) returned _
+      and identical(self, old self)
+  } else {
+    print_nearby never called
+  }
+
+  claim before print_nearby(owner, shown, _, _, _) {
+    (old self).is_layout_of(shown, [owner], old @settings.tolerance)
+  }
+
   match event {
     :join(name) => {
       if @laptops.has(name) { panic("a script can't declare a laptop twice") }
