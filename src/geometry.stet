@@ -145,6 +145,4 @@ fn root_rounded_up(squared: i128) -> Distance {
 
 pub proof fn distance_is_the_same_both_ways(a: Pose, b: Pose, out: Distance, back: Distance) {
   claim if is_distance_between(out, a, b) and is_distance_between(back, b, a) { out == back }
-
-  prove squared_distance(a, b) == squared_distance(b, a)
 }

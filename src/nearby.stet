@@ -87,9 +87,7 @@ pub proof fn neighbors_list_each_other(
   if neighbors_of(layout, center, radius) returns some(found)
       and found.has(listed)
       and neighbors_of(layout, listed.scan, radius) returns some(theirs) {
-    prove lists(found, listed.scan)
     prove is_near(layout, listed.scan, center, radius)
-    prove lists(theirs, center)
     (here, there) = (layout.placements[center].pose, layout.placements[listed.scan].pose)
     prove every back in theirs {
       if back.scan == center { back.distance == listed.distance }

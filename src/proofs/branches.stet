@@ -119,6 +119,7 @@ proof fn size_of_way(layout: Layout, top: Scan, next: Scan) {
 
   scans = layout.placements.keys()
   if top == next {
+    // This way holds `top` alone.
     count_same(scans, scan => way_down(layout, top, scan) == next, scan => scan == top)
   } else if is_placed_from(layout, next, top) {
     prove every scan in scans {
