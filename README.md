@@ -60,6 +60,7 @@ option or a file that it can't read, and with 101 if it can't write its output.
 | `sync` | All the laptops meet by cable, with no faults. |
 | `show LAPTOP` | Prints that laptop's positions, groups and loops now. |
 | `audit LAPTOP` | Prints an audit of that laptop's remaining links now. |
+| `near LAPTOP SCAN MM` | Lists the other scans of SCAN's group that are within MM millimeters of it in a straight line, by that laptop's positions now. MM is from 0 to 2147483647. |
 
 A `#` starts a comment. Lines end with LF or CR LF, and any other line break inside one is refused.
 
@@ -101,6 +102,26 @@ give:
 
     == audit of amal: 5 links, 5 cleared, 0 in doubt, 0 unchecked
 
+### Finding a scan to measure to
+
+`near` shows where the second link of step 2 could go. Say that amal has replaced badr:1, and badr:2,
+from well to crypt, is still unchecked. Then `near amal crypt 5000` prints:
+
+    == near crypt, for amal: 2 scans within 5000 mm
+      well, 3000 mm away, at 0 0 3000 0
+      hall, 3163 mm away, at -1000 0 3000 0
+
+Choose a scan on the other side of the unchecked link, and measure to it. Here either will do, and
+`link amal crypt hall -1003 2 2998 0` clears badr:2.
+
+After "at" come the X, Y, Z and TURNS that a `link` line from crypt to that scan would have, if the
+positions are right. **Record what you measure, and don't copy these numbers.** They were worked out
+through the unchecked link, so a copy would clear it even if it's wrong.
+
+Distances are rounded up, and a scan at exactly MM is listed. The nearest come first, by the printed
+distance, and ties go by name. Scans in other groups are never listed, since no chain of links says
+how far away they are. If the laptop hasn't heard of the scan, the run says so and carries on.
+
 ## What's proved
 
 These hold for every call that returns.
@@ -132,6 +153,16 @@ Audits:
 - Laptops with the same remaining links, and the same tolerance, work out the same audit.
 - An `audit` line changes no laptop, nor the radio. A laptop is only ever audited on the layout that it
   works out itself. The final report audits every laptop if it's asked to, and otherwise none.
+
+Nearby scans:
+
+- `near` finds each other scan of SCAN's frame that's within MM, once, and no other scan. It has no
+  list to give if, and only if, the laptop hasn't heard of SCAN.
+- Each distance is the true one, rounded up. The nearest come first, and ties go by name.
+- Going from SCAN by a listed scan's four numbers gives exactly that scan's position and turns.
+- If A lists B, then B lists A at the same distance, for the same laptop, moment and MM.
+- A `near` line changes no laptop, nor the radio. It uses the layout that the laptop works out itself,
+  as `show` does.
 
 Laptops and contacts:
 
@@ -165,14 +196,18 @@ Reports:
 - The final report has every laptop. There and after `show`, a laptop is only ever listed with the
   layout that it works out itself, so laptops that are listed together agree.
 - A printed audit goes through every task and every unchecked link, and no other.
-- These proofs stop at the calls that print one frame, loop, layout, task or unchecked link. They don't
-  cover the text that those calls write, or an audit's heading.
+- `near` goes through each scan that it found, once and in order, and no other.
+- These proofs stop at the calls that print one frame, loop, layout, task, unchecked link or nearby
+  scan. They don't cover the text that those calls write, the headings of `audit` and `near`, or the
+  line that says there's no such scan.
 
 ## What's only tested
 
 - The printed text. One test reads back the reports of generated surveys, and checks each position,
   frame, "placed from", loop and count against each laptop's journal. The lines that tell of each
   event, and the text of audits, are checked on examples.
+- The text that `near` prints. On generated surveys, it's compared with lines that are worked out from
+  the positions that `show` prints.
 - That tasks are chosen by most loops and then by id, and the order of a task's loops and links. Whole
   audits of generated surveys are compared with a slow model's.
 - Which of several equally short chains is trusted, and that a loop visits no scan twice.
@@ -197,3 +232,5 @@ A laptop reads its whole journal for each summary, so a run's time grows with li
 An audit of them adds a few hundredths of a second. It keeps the reported loops in memory, though, so
 if thousands of loops miss and each has thousands of links, it needs more memory than their printed
 text would fill, and takes about twice as long as printing them.
+Like `show`, each `near` line works out the positions afresh, which for 10,000 scans takes about a
+hundredth of a second.
