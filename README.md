@@ -104,8 +104,8 @@ give:
 
 ### Finding a scan to measure to
 
-`near` shows where the second link of step 2 could go. Say that amal has replaced badr:1, and badr:2,
-from well to crypt, is still unchecked. Then `near amal crypt 5000` prints:
+`near` shows where the second link of step 2 could go. Say that amal has only replaced badr:1, so the
+audit still lists badr:2, from well to crypt, as unchecked. Then `near amal crypt 5000` prints:
 
     == near crypt, for amal: 2 scans within 5000 mm
       well, 3000 mm away, at 0 0 3000 0
