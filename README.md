@@ -124,7 +124,10 @@ how far away they are. If the laptop hasn't heard of the scan, the run says so a
 
 ## What's proved
 
-These hold for every call that returns.
+These hold unless the program stops with an error or never finishes. They're about what it works out,
+and not the text that it prints. A laptop's *entries* are the links and retractions that it has, and a
+*blank* in place of each retraction that was refused. Its *remaining* links are those for which it has
+no retraction.
 
 Positions and loops:
 
@@ -137,7 +140,8 @@ Positions and loops:
 - A frame's origin is its first scan by name, and sits at 0, 0, 0 with no turn. Each other scan sits
   exactly where its trusted link says, and no chain from the origin is shorter than its trusted one.
 - A remaining link is reported, once, if and only if it misses the positions by more than the
-  tolerance or by a turn. Its miss is the true distance, rounded up, and the fewest quarter turns.
+  tolerance or by a turn. Its miss is the straight-line distance, rounded up, and the fewest quarter
+  turns.
 - The loop that's traced for a reported link starts with that link, and returns to its start by
   trusted links.
 
@@ -149,30 +153,29 @@ Audits:
 - Every reported loop is in exactly one task, and every task lists a link. A task lists all the links
   in doubt that are on every one of its loops, and no other.
 - If all the remaining links but one agree exactly, there's at most one task, and it lists the odd link
-  out. That holds at every tolerance.
+  out. That holds at every tolerance, but isn't promised if the other links are even slightly off.
+  There's no task if the odd link is on no loop, or its loops pass.
 - Laptops with the same remaining links, and the same tolerance, work out the same audit.
-- An `audit` line changes no laptop, nor the radio. A laptop is only ever audited on the layout that it
-  works out itself. The final report audits every laptop if it's asked to, and otherwise none.
+- An `audit` line changes no laptop, nor the radio.
 
 Nearby scans:
 
-- `near` finds each other scan of SCAN's frame that's within MM, once, and no other scan. It has no
-  list to give if, and only if, the laptop hasn't heard of SCAN.
-- Each distance is the true one, rounded up. The nearest come first, and ties go by name.
+- `near` finds each other scan of SCAN's frame that's within MM, once, and no other scan. It refuses
+  to look if, and only if, the laptop hasn't heard of SCAN.
+- Each distance is the straight line between the two scans' positions, rounded up, so a wrong link can
+  make it wrong. The nearest come first, and ties go by name.
 - Going from SCAN by a listed scan's four numbers gives exactly that scan's position and turns.
 - If A lists B, then B lists A at the same distance, for the same laptop, moment and MM.
-- A `near` line changes no laptop, nor the radio. It uses the layout that the laptop works out itself,
-  as `show` does.
+- A `near` line changes no laptop, nor the radio.
 
 Laptops and contacts:
 
-- Nothing that a laptop does, even crashing, changes or loses an entry that it has saved, and nor does
-  any event of a script. Once it has saved a retraction, it never uses that link again.
-- A laptop saves each of its own entries under an id that it hasn't used before. Between the events of
-  a run, each entry that any laptop has is in its author's journal too, with the same content, so no
-  two entries have one id.
-- A laptop's summary says exactly what it has saved. It only sends entries that it has saved, and
-  answers a peer's summary with all of those that the peer lacks.
+- Nothing changes or loses an entry that a laptop has saved, not even a crash.
+- Once a laptop has saved a retraction, it never uses that link for positions or loops again. It does
+  still pass the link on, so a peer that misses the retraction may use it.
+- No two entries have one id. Each entry that any laptop has is saved on its author's laptop too.
+- The summary that a laptop sends in a contact says exactly which entries it has saved. It answers a
+  peer's summary with all of its saved entries that the peer lacks, and never sends an unsaved one.
 - A laptop keeps each entry that it receives from another author. Unless it crashes first, it saves
   that entry as it was sent, when the radio is next quiet or the contact ends.
 - In any contact, the two laptops gain only each other's entries, and no other laptop changes.
@@ -182,30 +185,28 @@ Laptops and contacts:
 
 Scripts, once they've been read:
 
-- Every event is played once, in order, and then comes the final report.
+- Every line is played once, in order, and then comes the final report.
 - A `link` saves its measurement under an id that follows from the script alone, whatever the radio does.
 - A `retract` saves a retraction of the link that it names if the laptop has that link, and otherwise
   a blank.
 - A `meet` runs the contact that it describes, in which only the laptops that it says to crash can
-  crash. A `faults` sets the radio's chances, and no other event changes them.
+  crash. That the laptops then carry on with just what that contact left them is only tested.
+- A `faults` sets the radio's chances, and no other line changes them.
 
-Reports:
+What's handed over for printing:
 
-- A report goes through every scan, under its own frame and no other, and through every reported link
-  and no other. The cells of a scan's row hold its name, position and turns.
-- The final report has every laptop. There and after `show`, a laptop is only ever listed with the
-  layout that it works out itself, so laptops that are listed together agree.
-- A printed audit goes through every task and every unchecked link, and no other.
-- `near` goes through each scan that it found, once and in order, and no other.
-- These proofs stop at the calls that print one frame, loop, layout, task, unchecked link or nearby
-  scan. They don't cover the text that those calls write, the headings of `audit` and `near`, or the
-  line that says there's no such scan.
+- `show`, `audit`, `near` and the final report use each laptop's own links and positions, so laptops
+  that are listed together agree.
+- The final report has every laptop. It audits them all if it's asked to, and otherwise none.
+- A report has every scan, under its own frame and no other, and every reported link and no other.
+- An audit has every task and every unchecked link, and no other.
+- `near` has each scan that it found, once and in order, and no other.
 
 ## What's only tested
 
-- The printed text. One test reads back the reports of generated surveys, and checks each position,
-  frame, "placed from", loop and count against each laptop's journal. The lines that tell of each
-  event, and the text of audits, are checked on examples.
+- The printed text, headings and counts included. One test reads back the reports of generated surveys,
+  and checks each position, frame, "placed from", loop and count against each laptop's entries. The
+  lines that tell of each event, and the text of audits, are checked on examples.
 - The text that `near` prints. On generated surveys, it's compared with lines that are worked out from
   the positions that `show` prints.
 - That tasks are chosen by most loops and then by id, and the order of a task's loops and links. Whole
@@ -215,11 +216,12 @@ Reports:
   that are cut short. Also that retractions are sent first.
 - Which messages the radio loses, delays or repeats, that `for` cuts a contact short at the right
   message, and that `crash` does crash its laptop.
-- Reading scripts and options, and `invent`. Names are tried with each of Unicode's letters, marks,
-  numbers, punctuation marks, symbols and invisible characters.
+- Reading scripts and options, that a run uses the options it was given, such as the tolerance, and
+  `invent`. Names are tried with each of Unicode's letters, marks, numbers, punctuation marks, symbols,
+  spaces, and control and ignorable characters.
 
-Overflow is checked at run time, and so is that an event's laptops have joined, each just once. The
-disk is simulated in memory, and a save is taken to be all or nothing.
+The program checks as it runs that no number overflows, and that each laptop joins once, before it's
+used. The disk is simulated in memory, and a save is taken to be all or nothing.
 
 ## The code
 
