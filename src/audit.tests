@@ -1,6 +1,6 @@
 import random
 import ./geometry { Offset, Pose }
-import ./journal { Entry }
+import ./journal { Content, Entry, EntryId }
 import ./samples { Move, amal, badr, carla, entries_of, journal_of, link_entry, retraction_entry }
 
 fn audit_of(entries: [Entry], tolerance: Int) -> Audit {
@@ -132,4 +132,52 @@ test "only the remaining links matter, and not their order" (moves: List<Move>, 
   var rng = random.new(seed)
   rng.shuffle(edit remaining)
   expect audit_of(remaining, 2) == audit_of(entries, 2)
+}
+
+// Does README.md's steps 1 and 2 for one audit. `truth` has what measuring each link again gives.
+fn work_from(audit: Audit, edit entries: List<Entry>, edit truth: Map<EntryId, Content>) {
+  for task in audit.tasks {
+    for link in task.links {
+      if entries.has(Entry { id: link.id, content: truth[link.id] }) { continue }
+      entries.push(retraction_entry(carla(entries.size + 1), link.id))
+      record_again(link, edit entries, edit truth)
+      break
+    }
+  }
+
+  for listed in audit.unchecked { record_again(listed.link, edit entries, edit truth) }
+}
+
+fn record_again(link: Link, edit entries: List<Entry>, edit truth: Map<EntryId, Content>) {
+  fresh = Entry { id: carla(entries.size + 1), content: truth[link.id] }
+  truth[fresh.id] = fresh.content
+  entries.push(fresh)
+}
+
+fn expect_steps_mend(take entries: List<Entry>, perfect: [Entry]) {
+  var truth = Map.of(perfect, entry => (copy entry.id, copy entry.content))
+
+  // That's a day for each link to be put on a loop, and another for it to be measured again.
+  for _ in 0..2 * perfect.size { work_from(audit_of(entries, 10), edit entries, edit truth) }
+
+  expect audit_of(entries, 10) is Audit { tasks: [], unchecked: [], .. }
+  for link in journal_of(entries).standing_links() {
+    expect entries.has(Entry { id: link.id, content: truth[link.id] })
+  }
+}
+
+test "README.md's steps get past a task that lists only a good link" {
+  perfect = [
+    link_entry(amal(1), "door", "hall", Offset { x: 1000 }),
+    link_entry(amal(2), "door", "hall", Offset { x: 1000 }),
+    link_entry(amal(3), "hall", "well", Offset { x: 1000 }),
+    link_entry(amal(4), "door", "well", Offset { x: 2000 }),
+  ]
+  flawed = [
+    perfect[0],
+    link_entry(amal(2), "door", "hall", Offset { x: 1500 }),
+    perfect[2],
+    link_entry(amal(4), "door", "well", Offset { x: 7000 }),
+  ]
+  expect_steps_mend(flawed, perfect)
 }
