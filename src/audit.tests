@@ -181,3 +181,17 @@ test "README.md's steps get past a task that lists only a good link" {
   ]
   expect_steps_mend(flawed, perfect)
 }
+
+test "README.md's steps get rid of every wrong link, unless mistakes cancel out" (seed: u32) {
+  var rng = random.new(seed)
+  perfect = perfect_survey(edit rng)
+  var flawed = copy perfect
+
+  // Each mistake is larger than those before it put together, so no loop passes with any of them.
+  for mistake in [100, 200, 400, 800, 1600] {
+    at = rng.below(flawed.size)
+    if edit flawed[at].content is :link(link) { link.offset.z += i32(mistake) }
+  }
+
+  expect_steps_mend(flawed, perfect)
+}
