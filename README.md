@@ -81,17 +81,22 @@ Each unused link closes one loop with trusted links, and that loop passes unless
 is *cleared* if it's on a loop that passes, *in doubt* if it's only on reported loops, and *unchecked*
 if it's on no loop.
 
-1. **Do each `measure again` task.** Measure its links until you find one that's wrong, then retract
-   that link and record the new measurement. Each task takes the link in doubt that's on the most
-   reported loops with no task yet, or the first by id in a tie, and lists all the links in doubt that
-   are on every one of those loops.
+1. **Do each `measure again` task.** Measure its links until you find one that's wrong, and retract
+   that one. **Record every fresh measurement as a new link, even one that confirms the old link,** or
+   the next audit may ask for it again. Each task takes the link in doubt that's on the most reported
+   loops with no task yet, or the first by id in a tie, and lists all the links in doubt that are on
+   every one of those loops.
 2. **Check the unchecked links, from the top.** A mistake in one moves scans with no loop reported.
    Retracting it would split its group, and it *holds* the scans of the smaller part. Keep the link,
    and record another between those parts, even between the same two scans. That puts it on a loop.
 3. **Audit again.** With several wrong links, or a miss near the tolerance, a wrong link may be cleared
-   or left out of the tasks.
+   or left out of the tasks. If a task comes back with only links that you've confirmed and recorded,
+   measure the other links of its loops, which `show` prints.
 
-Here badr:1 turns out to be wrong, so these lines:
+**Never paste a copy of a link in place of measuring it.** A copy agrees with its original, so it can
+clear that link even if it's wrong.
+
+Here amal measures badr:1 first, and it turns out to be wrong, so these lines:
 
     retract amal badr:1
     link amal door well 4002 1001 -500 1
@@ -101,6 +106,37 @@ Here badr:1 turns out to be wrong, so these lines:
 give:
 
     == audit of amal: 5 links, 5 cleared, 0 in doubt, 0 unchecked
+
+### When a measurement confirms a link
+
+In this survey, a:2 and a:4 are wrong:
+
+    laptops a
+    link a door hall 1000 0 0 0
+    link a door hall 1500 0 0 0
+    link a hall well 1000 0 0 0
+    link a door well 7000 0 0 0
+    audit a
+
+But the only task lists a:1:
+
+    == audit of a: 4 links, 0 cleared, 4 in doubt, 0 unchecked
+    measure again, for 2 loops closed by a:2, a:3
+      a:1, from door to hall
+
+Measuring it gives 1002 mm, which confirms it. Keep a:1, and record the new measurement too:
+
+    link a door hall 1002 0 0 0
+    audit a
+
+That clears a:1, and the tasks now have the wrong links:
+
+    == audit of a: 5 links, 2 cleared, 3 in doubt, 0 unchecked
+    measure again, for 1 loop closed by a:2
+      a:2, from door to hall
+    measure again, for 1 loop closed by a:3
+      a:3, from hall to well
+      a:4, from door to well
 
 ### Finding a scan to measure to
 

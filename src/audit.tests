@@ -138,9 +138,9 @@ test "only the remaining links matter, and not their order" (moves: List<Move>, 
 fn work_from(audit: Audit, edit entries: List<Entry>, edit truth: Map<EntryId, Content>) {
   for task in audit.tasks {
     for link in task.links {
+      record_again(link, edit entries, edit truth)
       if entries.has(Entry { id: link.id, content: truth[link.id] }) { continue }
       entries.push(retraction_entry(carla(entries.size + 1), link.id))
-      record_again(link, edit entries, edit truth)
       break
     }
   }

@@ -712,3 +712,57 @@ test "`near` changes nothing else that's printed" with scenarios {
     expect rest == run_command("run tomb --messages --audit").stdout.lines()
   })
 }
+
+test "recording a measurement that confirms a link moves the audit on" with scenarios {
+  input = """
+    laptops a b
+    link a door hall 1000 0 0 0
+    link a door hall 1500 0 0 0
+    link a hall well 1000 0 0 0
+    link a door well 7000 0 0 0
+    audit a
+    link a door hall 1002 0 0 0
+    audit a
+    retract a a:2
+    link a door hall 999 0 0 0
+    link a hall well 1001 0 0 0
+    retract a a:4
+    link a door well 2003 0 0 0
+    audit a
+    sync
+    """
+  stdout = """
+    a records a:1, from door to hall
+    a records a:2, from door to hall
+    a records a:3, from hall to well
+    a records a:4, from door to well
+    == audit of a: 4 links, 0 cleared, 4 in doubt, 0 unchecked
+    measure again, for 2 loops closed by a:2, a:3
+      a:1, from door to hall
+    a records a:5, from door to hall
+    == audit of a: 5 links, 2 cleared, 3 in doubt, 0 unchecked
+    measure again, for 1 loop closed by a:2
+      a:2, from door to hall
+    measure again, for 1 loop closed by a:3
+      a:3, from hall to well
+      a:4, from door to well
+    a retracts a:2
+    a records a:7, from door to hall
+    a records a:8, from hall to well
+    a retracts a:4
+    a records a:10, from door to well
+    == audit of a: 6 links, 6 cleared, 0 in doubt, 0 unchecked
+    all laptops sync by cable
+    end of script
+    == a, b: 3 scans in 1 group, 0 loops over 10 mm
+    frame of door
+      scan     x  y  z  turns  placed from
+      door     0  0  0      0  -
+      hall  1000  0  0      0  door (a:1)
+      well  2003  0  0      0  door (a:10)
+
+    """
+  with_tool(() => {
+    expect run_command("run", input: input) == CommandResult { stdout }
+  })
+}
