@@ -104,7 +104,13 @@ test "a refused retraction is passed on as a blank, and withdraws nothing" with 
 }
 
 test "an invisible character in a name can't hide a loop" with scenarios {
-  (hidden, code) = each(('\u{200b}', "200B"), ('\u{a0}', "00A0"))
+  (hidden, code) = each(
+    ('\u{200b}', "200B"),
+    ('\u{a0}', "00A0"),
+    ('\u{2800}', "2800"),
+    ('\u{fff9}', "FFF9"),
+    ('\u{13430}', "13430"),
+  )
   input = "laptops amal\nlink amal door hall 1000 0 0 0\nlink amal door hall{hidden} 1900 0 0 0"
   stderr = "scans: line 3: it has an invisible character, U+{code}\n"
   with_tool(() => {
