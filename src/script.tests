@@ -88,7 +88,9 @@ fn chars_with(properties: [Str]) -> Set<Char> {
 }
 
 fn unseen_chars() -> Set<Char> {
-  chars_with(["Default_Ignorable_Code_Point", "White_Space", "Control"])
+  blank_braille = Set.of([Char('\u{2800}')])
+  chars_with(["Default_Ignorable_Code_Point", "White_Space", "Control", "Format"])
+    .union(blank_braille)
 }
 
 // Every place where a script can bring in a new name.
@@ -104,7 +106,9 @@ fn lines_naming(name: Str) -> List<Text> {
 test "a name never holds a character that can't be seen" {
   for c in unseen_chars() {
     if c is ' ' | '\t' | '\n' | '\u{c}' | '\r' { continue }  // These end a word.
-    for line in lines_naming("hall{c}") { expect parse(line) fails BadLine { .. } }
+    for name in ["hall{c}", "{c}hall", "ha{c}ll", "{c}", "{c}{c}"] {
+      for line in lines_naming(name) { expect parse(line) fails BadLine { .. } }
+    }
   }
 }
 
