@@ -26,6 +26,7 @@
     turns that `show` prints for that other scan.
 14. If `near` lists B for A, then it lists A for B at the same distance, for the same laptop, moment
     and MM.
+15. No name holds a format character (Unicode's category Cf).
 
 ## Other rules that a user would notice
 The owner has settled these:
@@ -65,7 +66,8 @@ The rest:
 - A scan whose links are all retracted is still shown, alone in its own frame.
 - Names are put in Unicode's form NFC and then compared byte by byte, so `s10` comes before `s2`. A
   scan's name means the same scan on every laptop. A name is one word, with no `#`, and no control or
-  invisible character. That rules out the zero-width joiners of some Persian words and emoji too.
+  invisible character. That rules out the zero-width joiners of some Persian words and emoji too, and
+  the format characters that arrange hieroglyphs or span Arabic numbers.
 - A link joins two different scans, and each of its lengths fits in 32 bits (about 2,147 km).
 - If a line repeats `for`, `loss`, `delay` or `repeat`, the last one counts.
 - A delayed message is dropped if its contact is cut short before it arrives, but isn't counted as lost.

@@ -64,6 +64,11 @@ option or a file that it can't read, and with 101 if it can't write its output.
 
 A `#` starts a comment. Lines end with LF or CR LF, and any other line break inside one is refused.
 
+A name is one word. Control and invisible characters are refused, including U+2800, the blank braille
+cell, and every format character (Unicode's category Cf). **Names that merely look alike are different
+scans,** such as `hall` with a Latin or a Cyrillic `a`, or an Arabic name with and without the
+stretching mark, U+0640. A slip like that can hide a loop.
+
 ## Working from an audit
 
 An audit is the next day's work list. The script line `audit LAPTOP` prints one, and `run --audit`

@@ -85,10 +85,18 @@ fn is_line_break(c: Char) -> Bool { c is '\n'..='\r' | '\u{85}' | '\u{2028}' | '
 fn check_visible(word: Str) {
   for c in word.chars {
     if c.is_unsafe_to_print() { fail BadLine { reason: "it has a control character" } }
-    if c.is_space() or unicode.is_default_ignorable(c) {
+    if is_invisible(c) {
       fail BadLine { reason: "it has an invisible character, U+{Int(c).hex(4).upper_ascii()}" }
     }
   }
+}
+
+// U+2800 is the blank braille cell, which Unicode counts as a symbol.
+fn is_invisible(c: Char) -> Bool {
+  c.is_space()
+    or unicode.is_default_ignorable(c)
+    or unicode.category(c) == :format
+    or c == '\u{2800}'
 }
 
 // Two laptops with one name would give different entries the same ids.
