@@ -772,3 +772,34 @@ test "recording a measurement that confirms a link moves the audit on" with scen
     expect run_command("run", input: input) == CommandResult { stdout }
   })
 }
+
+test "an Arabic name is marked off from its row's numbers, and can be copied" with scenarios {
+  input = """
+    laptops a b
+    link a door قاعة 4000 250 -500 1
+    link a \u{200e}قاعة\u{200e} بئر2 1000 0 0 0
+    link a بئر2\u{200e} antechamber 0 0 -3000 0
+    near a \u{200e}قاعة 1000
+    sync
+    """
+  stdout = """
+    a records a:1, from door to قاعة
+    a records a:2, from قاعة to بئر2
+    a records a:3, from بئر2 to antechamber
+    == near قاعة, for a: 1 scan within 1000 mm
+      بئر2, 1000 mm away, at 1000 0 0 0
+    all laptops sync by cable
+    end of script
+    == a, b: 4 scans in 1 group, 0 loops over 10 mm
+    frame of antechamber
+      scan             x     y     z  turns  placed from
+      antechamber      0     0     0      0  -
+      door         -1250  4000  3500      3  قاعة (a:1)
+      \u{200e}بئر2\u{200e}             0     0  3000      0  antechamber (a:3)
+      \u{200e}قاعة\u{200e}         -1000     0  3000      0  بئر2 (a:2)
+
+    """
+  with_tool(() => {
+    expect run_command("run", input: input) == CommandResult { stdout }
+  })
+}
