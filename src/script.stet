@@ -1,5 +1,6 @@
 // Reads the script of a survey, which has one event on each line. README.md describes the format.
 import unicode
+import ./direction { unmarked }
 import ./geometry { Offset, Radius, Turns }
 import ./journal { EntryId, EntryNumber, Measurement, Scan }
 import ./radio { Contact, Faults, Percent }
@@ -44,10 +45,11 @@ pub fn Script.add_line(edit self, line: [u8]) {
   }
 
   text = line.cut('#').0.utf8() else fail BadLine { reason: "it isn't UTF-8" }
-  for word in text.words() { check_visible(word) }
+  typed = text.words().map(word => unmarked(word))  // A name may have been copied from a table.
+  for word in typed { check_visible(word) }
 
   // Keyboards differ in how they encode an accent, and that mustn't make two scans of one.
-  normalized = unicode.nfc(text)
+  normalized = unicode.nfc(typed.join(" "))
   words = normalized.words().list()
   first = words.first() else return
   keyword = Keyword.from_name(first)

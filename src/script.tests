@@ -74,6 +74,8 @@ test refusal {
 expect parse("link amal a b 0 0 2147483648 0") fails BadLine { .. }
 expect parse("near amal a 2147483648") fails BadLine { .. }
 expect parse("meet amal badr for") fails BadLine { .. }
+expect refusal("link amal a \u{200e}a\u{200e} 0 0 0 0") == "a link needs two different scans"
+expect refusal("laptops amal\u{200e}") == "there's already a laptop called `amal`"
 
 fn chars_with(properties: [Str]) -> Set<Char> {
   var found = Set<Char>()
@@ -106,10 +108,25 @@ fn lines_naming(name: Str) -> List<Text> {
 test "a name never holds a character that can't be seen" {
   for c in unseen_chars() {
     if c is ' ' | '\t' | '\n' | '\u{c}' | '\r' { continue }  // These end a word.
-    for name in ["hall{c}", "{c}hall", "ha{c}ll", "{c}", "{c}{c}"] {
+    var names: List<Text> = ["ha{c}ll", "{c}", "{c}{c}", "\u{200e}{c}\u{200e}"]
+    if c != '\u{200e}' { names += ["hall{c}", "{c}hall", "hall{c}\u{200e}"] }
+    for name in names {
       for line in lines_naming(name) { expect parse(line) fails BadLine { .. } }
     }
   }
+}
+
+test "left-to-right marks are dropped from both ends of every word" {
+  line = each(
+    "laptops dina",
+    "link amal قاعة entre\u{301} 1 -2 3 0",
+    "retract badr amal:12",
+    "meet amal badr for 3 crash badr",
+    "near amal قاعة 5",
+  )
+  (before, after) = ("\u{200e}".repeat(each(0..3)), "\u{200e}".repeat(each(0..3)))
+  copied = line.words().map(word => "{before}{word}{after}").join(" ")
+  expect parse(copied) == parse(line) and parse("{copied}# a remark") == parse(line)
 }
 
 test "a name can hold any character that can be seen, and it doesn't matter how it's encoded" {
