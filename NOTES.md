@@ -26,7 +26,8 @@
     turns that `show` prints for that other scan.
 14. If `near` lists B for A, then it lists A for B at the same distance, for the same laptop, moment
     and MM.
-15. No name holds a format character (Unicode's category Cf).
+15. A name that's copied from a table into a script means the same scan, and no name holds a format
+    character (Unicode's category Cf).
 
 ## Other rules that a user would notice
 The owner has settled these:

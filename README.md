@@ -69,6 +69,11 @@ cell, and every format character (Unicode's category Cf). **Names that merely lo
 scans,** such as `hall` with a Latin or a Cyrillic `a`, or an Arabic name with and without the
 stretching mark, U+0640. A slip like that can hide a loop.
 
+In a table's `scan` column, a name with a right-to-left character, such as an Arabic letter, has U+200E
+just before and after it. These marks take no width, and stop the name from reversing its row's numbers
+on screen. They're dropped from either end of a script's word, so you can copy such a name into a
+script. Inside a word, or alone, U+200E is refused.
+
 ## Working from an audit
 
 An audit is the next day's work list. The script line `audit LAPTOP` prints one, and `run --audit`

@@ -2,6 +2,7 @@
 // survey can have many long loops.
 import unicode
 import ./audit { Audit, Unchecked }
+import ./direction { marked }
 import ./geometry { Distance, Miss, Offset, Pose, Radius }
 import ./journal { Link, Scan }
 import ./layout { Conflict, Layout }
@@ -46,8 +47,13 @@ spec fn was_printed(scan: Scan, frame: Scan) -> Bool {
 
 fn print_frame(layout: Layout, origin: Scan, scans: [Scan], print: fn(Str)) {
   print("frame of {origin}")
-  text = unicode.format_table(position_rows(layout, scans), [:left, :right, :right, :right, :right])
-  for line in text.lines() { print("  {line}") }
+  rows = position_rows(layout, scans)
+  text = unicode.format_table(rows, [:left, :right, :right, :right, :right])
+  for at, line in text.lines() {
+    // The marks go in last, since format_table would drop them.
+    name = rows[at][0]
+    print("  {marked(name)}{line[name.size..]}")
+  }
 }
 
 fn print_loop(layout: Layout, conflict: Conflict, print: fn(Str)) {
