@@ -803,3 +803,91 @@ test "an Arabic name is marked off from its row's numbers, and can be copied" wi
     expect run_command("run", input: input) == CommandResult { stdout }
   })
 }
+
+test "the last lines list each refused retraction once, in order" with scenarios {
+  input = """
+    laptops a b
+    link a x y 1000 0 0 0
+    link a y z 500 0 0 0
+    retract b a:9
+    retract b a:1
+    retract b a:2
+    retract a b:1
+    retract b a:1
+    retract a a:2
+    sync
+    """
+  stdout = """
+    a records a:1, from x to y
+    a records a:2, from y to z
+    b can't retract a:9: it has no such link
+    b can't retract a:1: it has no such link
+    b can't retract a:2: it has no such link
+    a can't retract b:1: it has no such link
+    b can't retract a:1: it has no such link
+    a retracts a:2
+    all laptops sync by cable
+    end of script
+    == a, b: 3 scans in 2 unconnected groups, 0 loops over 10 mm
+    frame of x
+      scan     x  y  z  turns  placed from
+      x        0  0  0      0  -
+      y     1000  0  0      0  x (a:1)
+    frame of z
+      scan  x  y  z  turns  placed from
+      z     0  0  0      0  -
+    == audit of a, b: 1 link, 0 cleared, 0 in doubt, 1 unchecked
+    unchecked a:1, from x to y, holds 1 scan
+    == b never retracted a:9: it had no such link when it tried
+    == b never retracted a:1: it had no such link when it tried
+    == a never retracted b:1: it had no such link when it tried
+
+    """
+  with_tool(() => {
+    expect run_command("run --audit", input: input) == CommandResult { stdout }
+  })
+}
+
+test "a refused retraction is only made good by one that its own laptop has saved" with scenarios {
+  input = """
+    laptops a b
+    link a x y 1000 0 0 0
+    link a y z 500 0 0 0
+    retract b a:1
+    retract b a:2
+    meet a b
+    retract b a:1
+    retract a a:2
+    """
+  stdout = """
+    a records a:1, from x to y
+    a records a:2, from y to z
+    b can't retract a:1: it has no such link
+    b can't retract a:2: it has no such link
+    a meets b: 10 sent, 0 lost, a gains 2, b gains 2
+    b retracts a:1
+    a retracts a:2
+    end of script
+    == a: 3 scans in 2 unconnected groups, 0 loops over 10 mm
+    frame of x
+      scan     x  y  z  turns  placed from
+      x        0  0  0      0  -
+      y     1000  0  0      0  x (a:1)
+    frame of z
+      scan  x  y  z  turns  placed from
+      z     0  0  0      0  -
+    == b: 3 scans in 2 unconnected groups, 0 loops over 10 mm
+    frame of x
+      scan  x  y  z  turns  placed from
+      x     0  0  0      0  -
+    frame of y
+      scan    x  y  z  turns  placed from
+      y       0  0  0      0  -
+      z     500  0  0      0  y (a:2)
+    == b never retracted a:2: it had no such link when it tried
+
+    """
+  with_tool(() => {
+    expect run_command("run", input: input) == CommandResult { stdout }
+  })
+}
