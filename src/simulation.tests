@@ -2,6 +2,7 @@
 // laptop's journal. What `near` prints is checked against what `show` does.
 import ./geometry { Offset, Pose, Radius }
 import ./journal { EntryId, Link, Measurement }
+import ./radio { Percent }
 import ./samples { Nudge, Room }
 
 type Team = amal | badr | carla
@@ -226,4 +227,53 @@ test "`near` agrees with `show`" (steps: List<(Team, Step)>, radius: Radius) {
       }
     }
   }
+}
+
+// Steps among a few links, so that retractions and contacts often concern the same ones.
+type Errand =
+  | record
+  | withdraw(author: Team, is_first: Bool)
+  | visit(peer: Team, Length?, crashes: Bool)
+
+fn script_of(errands: [(Team, Errand)], loss: Percent) -> Script {
+  var survey = Script()
+  survey.add_line("laptops amal badr carla")
+  survey.add_line("faults loss {loss} delay 10 repeat 10")
+  for (team, errand) in errands {
+    survey.add_line(match errand {
+      :record => "link {team.name} a b 0 0 0 0"
+      :withdraw(author, is_first) =>
+        "retract {team.name} {author.name}:{if is_first { 1 } else { 2 }}"
+      :visit(peer, _, _) if peer == team => ""
+      :visit(peer, length, crashes) => {
+        limit = if length is some(messages) { "for {messages}" } else { "" }
+        crash = if crashes { "crash {peer.name}" } else { "" }
+        "meet {team.name} {peer.name} {limit} {crash}"
+      }
+    })
+  }
+
+  survey
+}
+
+test "a laptop ends with each retraction it tried, or the last lines say so, never both" (
+  errands: List<(Team, Errand)>,
+  seed: u8,
+) {
+  survey = script_of(errands, each(0, 30))
+  settings = Settings { tolerance: 10, seed, prints_messages: false, prints_audits: true }
+  var simulation = Simulation(settings), expected = List<Text>(), lines = List<Text>()
+  for event in survey.events { expected += simulation.printed_by(event) }
+  expected.push("end of script")
+  simulation.show_all(line => expected.push(line))
+
+  // This goes by the script and the journals, and not by which lines were refused.
+  for event in survey.events {
+    :retract(name, link) = event else continue
+    if simulation.laptops[name].journal.entries.values().has(:retraction(link)) { continue }
+    expected.push_unique("== {name} never retracted {link}: it had no such link when it tried")
+  }
+
+  run(survey, settings, line => lines.push(line))
+  expect lines == expected
 }
