@@ -28,6 +28,8 @@
     and MM.
 15. A name that's copied from a table into a script means the same scan, and no name holds a format
     character (Unicode's category Cf).
+16. For every `retract` line, its laptop ends with a retraction of that id, or the run's last lines say
+    that it doesn't, never both.
 
 ## Other rules that a user would notice
 The owner has settled these:

@@ -45,8 +45,15 @@ ends with:
 A frame's origin is its first scan by name, and each other scan is placed by the shortest chain of
 links from there. Those are the trusted links. Any link of a reported loop may be the wrong one.
 
-It exits with 0 even if loops disagree, with 1 for a mistake in the script, with 2 for a wrong
-option or a file that it can't read, and with 101 if it can't write its output.
+A laptop refuses to retract a link that it doesn't have, and never tries again by itself. So the last
+lines, after any audits, list those refusals, once for each laptop and id, in order of first refusal:
+
+    == badr never retracted amal:1: it had no such link when it tried
+
+One is left out if that laptop ends with a saved retraction of that id, by any author.
+
+It exits with 0 even if loops disagree or a retraction was refused, with 1 for a mistake in the script,
+with 2 for a wrong option or a file that it can't read, and with 101 if it can't write its output.
 
 ## Scripts
 

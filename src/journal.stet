@@ -100,7 +100,7 @@ pub fn Journal.standing_links(self) -> List<Link> {
 }
 
 // This can include links that haven't arrived yet.
-fn Journal.retracted(self) -> Set<EntryId> {
+pub fn Journal.retracted(self) -> Set<EntryId> {
   claim every id: EntryId {
     result.has(id) == any _, content in @entries { content == :retraction(id) }
   }

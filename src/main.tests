@@ -79,18 +79,22 @@ test "a retraction overtakes its link, and laptops that differ are shown apart" 
 }
 
 test "a refused retraction doesn't change which link a later one withdraws" with scenarios {
+  (fault, ending) = each(
+    ("", ""),
+    ("lose 3", "== badr never retracted amal:1: it had no such link when it tried\n"),
+  )
   input = """
     laptops amal badr
     link amal a b 1 0 0 0
-    meet amal badr for 3 {each("", "lose 3")}
+    meet amal badr for 3 {fault}
     retract badr amal:1
     link badr c d 999 0 0 0
     link badr c d 5 0 0 0
     retract badr badr:2
     """
   with_tool(() => {
-    expect run_command("run", input: input).stdout.lines().last()
-      == "  d     5  0  0      0  c (badr:3)"
+    expect run_command("run", input: input).stdout
+      .ends_with("\n  d     5  0  0      0  c (badr:3)\n{ending}")
   })
 }
 

@@ -1,5 +1,6 @@
 // Plays a script's events on simulated laptops, and prints what happens.
 import ./geometry { Distance }
+import ./journal { EntryId }
 import ./laptop { Laptop, Message }
 import ./layout { Layout }
 import ./radio { Contact, Laptops, Radio, Tally, are_consistent, have_same_entries }
@@ -13,7 +14,15 @@ pub data Settings {
   prints_audits: Bool = false,
 }
 
-type Simulation { settings: Settings, radio: Radio, laptops: Laptops = Map() }
+// A laptop tried to retract a link that it didn't have.
+data Refusal { laptop: Text, link: EntryId }
+
+type Simulation {
+  settings: Settings,
+  radio: Radio,
+  laptops: Laptops = Map(),
+  refusals: Set<Refusal> = Set(),  // In the order that each first happened.
+}
   claim are_consistent(@laptops)
 
   // No event makes a laptop lose or change an entry that it has saved.
@@ -49,6 +58,7 @@ pub fn run(script: Script, settings: Settings, print: fn(Str)) {
   for event in script.events { simulation.play(event, print) }
   print("end of script")
   simulation.show_all(print)
+  simulation.show_refusals(print)
 }
 
 fn Simulation.new(settings: Settings) -> Simulation {
@@ -118,6 +128,7 @@ fn Simulation.play(edit self, event: Event, print: fn(Str)) {
     }
     :retract(name, link) => {
       _ = @laptops[name].retract(link) catch _ {
+        @refusals.add(Refusal { laptop: name, link })
         return print("{name} can't retract {link}: it has no such link")
       }
 
@@ -226,6 +237,20 @@ fn Simulation.show_all(self, print: fn(Str)) {
     print_layout(view.owners, view.layout, @settings.tolerance, print)
     if @settings.prints_audits { print_audit(view.owners, view.layout, print) }
   }
+}
+
+// Leaves out those whose laptop has saved a retraction of that link, by any author.
+fn Simulation.show_refusals(self, print: fn(Str)) {
+  var retracted_by = Map<Text, Set<EntryId>>()  // So that each journal is only read once.
+  for refusal in @refusals {
+    Refusal { laptop: name, link } = refusal
+    retracted = retracted_by.get_or_insert_by(name, () => @laptops[name].journal.retracted())
+    if not retracted.has(link) { print_never_retracted(name, link, print) }
+  }
+}
+
+fn print_never_retracted(name: Text, link: EntryId, print: fn(Str)) {
+  print("== {name} never retracted {link}: it had no such link when it tried")
 }
 
 // Whether each of the owners works out this layout from its own journal, at the run's tolerance.
