@@ -277,3 +277,23 @@ test "a laptop ends with each retraction it tried, or the last lines say so, nev
   run(survey, settings, line => lines.push(line))
   expect lines == expected
 }
+
+test "a `meet` line says what's still lacking, unless the two part with the same entries" (
+  errands: List<(Team, Errand)>,
+  seed: u8,
+) {
+  var simulation = Simulation(Settings { tolerance: 10, seed, prints_messages: false })
+  for event in script_of(errands, each(0, 30, 80)).events {
+    lines = simulation.printed_by(event)
+    :meet(Contact { first, second, .. }) = event else continue
+    var expected = List<Text>()
+    for (name, peer) in [(first, second), (second, first)] {
+      (own, theirs) = (simulation.laptops[name].journal, simulation.laptops[peer].journal)
+      lacking = Set.of(theirs.entries.keys()).difference(Set.of(own.entries.keys()))
+      if lacking.size > 0 { expected.push("{name} still lacks {lacking.size}") }
+      expect lines[0].contains("still lacks") == (own.entries != theirs.entries)
+    }
+
+    expect lines[0].split_text(", ").map(part => "{part}")[4..] == expected
+  }
+}
