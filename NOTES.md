@@ -30,6 +30,7 @@
     character (Unicode's category Cf).
 16. For every `retract` line, its laptop ends with a retraction of that id, or the run's last lines say
     that it doesn't, never both.
+17. A `meet` line has no "still lacks" if, and only if, the two laptops part with the same entries.
 
 ## Other rules that a user would notice
 The owner has settled these:

@@ -3,7 +3,7 @@ amal records amal:2, from corridor to antechamber
 amal records amal:3, from antechamber to annex
 badr records badr:1, from burial to shrine
 badr records badr:2, from burial to treasury
-amal meets badr: 7 sent, 1 lost, amal gains 2, badr gains 2
+amal meets badr: 7 sent, 1 lost, amal gains 2, badr gains 2, badr still lacks 1
 == badr: 7 scans in 3 unconnected groups, 0 loops over 10 mm
 frame of annex
   scan             x      y    z  turns  placed from
@@ -21,7 +21,7 @@ frame of corridor
 carla records carla:1, from antechamber to burial
 carla records carla:2, from antechamber to doorway
 carla records carla:3, from doorway to treasury
-amal meets carla: 6 sent, 0 lost, amal crashes and keeps 0, carla gains 2
+amal meets carla: 6 sent, 0 lost, amal crashes and keeps 0, carla gains 2, amal still lacks 3, carla still lacks 3
 amal meets carla: 21 sent, 6 lost, amal gains 3, carla gains 3
 == amal: 8 scans in 1 group, 1 loop over 10 mm
 frame of annex

@@ -75,6 +75,11 @@ pub fn Journal.add(edit self, entry: Entry) {
   if not @entries.has(entry.id) { @entries[entry.id] = entry.content }
 }
 
+// How many ids are in both journals.
+pub fn Journal.count_shared(self, other: Journal) -> Size {
+  @entries.count((id, _) => other.entries.has(id))
+}
+
 // The links that haven't been retracted, in order of their ids.
 pub fn Journal.standing_links(self) -> List<Link> {
   claim every link: Link { result.has(link) == @is_standing(link) }

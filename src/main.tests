@@ -53,11 +53,11 @@ test "a retraction overtakes its link, and laptops that differ are shown apart" 
       1. amal sends its summary: delivered
       2. badr sends its summary: delivered
       3. amal sends retraction of amal:1: delivered
-    amal meets badr: 3 sent, 0 lost, amal gains 0, badr gains 1
+    amal meets badr: 3 sent, 0 lost, amal gains 0, badr gains 1, amal still lacks 1, badr still lacks 1
       1. carla sends its summary: delivered
       2. badr sends its summary: delivered
       3. carla sends link amal:1: delivered
-    carla meets badr: 3 sent, 0 lost, carla gains 0, badr gains 1
+    carla meets badr: 3 sent, 0 lost, carla gains 0, badr gains 1, carla still lacks 2
     end of script
     == amal, badr: 2 scans in 2 unconnected groups, 0 loops over 10 mm
     frame of a

@@ -159,10 +159,16 @@ fn Simulation.meet(edit self, contact: Contact, print: fn(Str)) {
     }
   })
 
-  outcomes = before.map(((name, had)) => {
+  var outcomes = before.map(((name, had)) => {
     verb = if contact.crashing.has(name) { "crashes and keeps" } else { "gains" }
     "{name} {verb} {@entry_count(name) - had}"
   })
+
+  in_both = @laptops[contact.first].journal.count_shared(@laptops[contact.second].journal)
+  for (name, peer) in [(contact.first, contact.second), (contact.second, contact.first)] {
+    lacking = @entry_count(peer) - in_both
+    if lacking > 0 { outcomes.push("{name} still lacks {lacking}") }
+  }
 
   print("{contact.first} meets {contact.second}: {sent} sent, {lost} lost, {outcomes.join(", ")}")
 }
