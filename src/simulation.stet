@@ -45,6 +45,20 @@ spec fn keeps_numbering(laptops: Laptops, earlier: Laptops) -> Bool {
   every name: Text { laptops.get(name)?.authored == earlier.get(name)?.authored }
 }
 
+// The laptop has saved a retraction of the link, by any author.
+spec fn has_retracted(laptops: Laptops, name: Text, link: EntryId) -> Bool {
+  laptops.get(name) is some(laptop)
+    and any _, content in laptop.journal.entries { content == :retraction(link) }
+}
+
+spec fn Simulation.remembers_retract(self, name: Text, link: EntryId) -> Bool {
+  has_retracted(@laptops, name, link) or @refusals.has(Refusal { laptop: name, link })
+}
+
+spec fn was_reported(name: Text, link: EntryId) -> Bool {
+  print_never_retracted(name: name, link: link) returned _
+}
+
 pub fn run(script: Script, settings: Settings, print: fn(Str)) {
   // Every event is played once, in order, and then comes the final report.
   claim before Simulation.play(_, event, _) {
@@ -54,8 +68,26 @@ pub fn run(script: Script, settings: Settings, print: fn(Str)) {
   claim before Simulation.show_all(_, _) { Simulation.play.calls.size == script.events.size }
   claim Simulation.show_all returned _
 
+  // After that, each retraction that a laptop tried is reported if, and only if, it doesn't have
+  // it.
+  claim before print_never_retracted(_, _, _) { Simulation.show_all returned _ }
+  claim every Simulation.show_all(ended, _) returned _ {
+    every event in script.events {
+      if event is :retract(name, link) {
+        has_retracted(ended.laptops, name, link) != was_reported(name, link)
+      }
+    }
+  }
+
   var simulation = Simulation(settings)
-  for event in script.events { simulation.play(event, print) }
+  for at, event in script.events {
+    invariant every played in script.events[..at] {
+      if played is :retract(name, link) { simulation.remembers_retract(name, link) }
+    }
+
+    simulation.play(event, print)
+  }
+
   print("end of script")
   simulation.show_all(print)
   simulation.show_refusals(print)
@@ -85,6 +117,9 @@ fn Simulation.play(edit self, event: Event, print: fn(Str)) {
     had_link = (old @laptops)[name].journal.entries.get(link) is some(:link(_))
     @laptops[name].last_wrote(if had_link { :retraction(link) } else { :blank })
   }
+
+  claim if event is :retract(name, link) { @remembers_retract(name, link) }
+  claim every refusal in old @refusals { @refusals.has(refusal) }
 
   claim if event is :meet(contact) { Radio.connect(contact: contact) returned _ }
   claim @radio.faults == if event is :faults(faults) { faults } else { old @radio.faults }
@@ -247,8 +282,21 @@ fn Simulation.show_all(self, print: fn(Str)) {
 
 // Leaves out those whose laptop has saved a retraction of that link, by any author.
 fn Simulation.show_refusals(self, print: fn(Str)) {
+  claim every refusal in @refusals {
+    has_retracted(@laptops, refusal.laptop, refusal.link)
+      or was_reported(refusal.laptop, refusal.link)
+  }
+
+  claim every print_never_retracted(name, link, _) returned _ {
+    not has_retracted(@laptops, name, link)
+  }
+
   var retracted_by = Map<Text, Set<EntryId>>()  // So that each journal is only read once.
   for refusal in @refusals {
+    invariant every name, links in retracted_by {
+      every link: EntryId { links.has(link) == has_retracted(@laptops, name, link) }
+    }
+
     Refusal { laptop: name, link } = refusal
     retracted = retracted_by.get_or_insert_by(name, () => @laptops[name].journal.retracted())
     if not retracted.has(link) { print_never_retracted(name, link, print) }
