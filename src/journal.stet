@@ -75,8 +75,23 @@ pub fn Journal.add(edit self, entry: Entry) {
   if not @entries.has(entry.id) { @entries[entry.id] = entry.content }
 }
 
+// How many of the other's entries this journal doesn't have.
+pub spec fn Journal.count_lacking(self, other: Journal) -> Int {
+  claim (result == 0) == every id, _ in other.entries { @entries.has(id) }
+
+  other.entries.keys().count(id => not @entries.has(id))
+}
+
 // How many ids are in both journals.
 pub fn Journal.count_shared(self, other: Journal) -> Size {
+  // So one pass gives what each of them lacks.
+  claim @count_lacking(other) == other.entries.size - result
+  claim other.count_lacking(self) == @entries.size - result
+
+  spec ours = @entries.keys().filter(id => other.entries.has(id))
+  spec theirs = other.entries.keys().filter(id => @entries.has(id))
+  proof pigeonhole(ours, id => id, theirs)
+  proof pigeonhole(theirs, id => id, ours)
   @entries.count((id, _) => other.entries.has(id))
 }
 

@@ -185,6 +185,11 @@ fn Simulation.meet(edit self, contact: Contact, print: fn(Str)) {
   claim keeps_numbering(@laptops, old @laptops)
   claim Radio.connect(contact: contact) returned _ and @radio.faults == old @radio.faults
 
+  // What's lacking is counted once they've parted, and any crash has happened.
+  claim any Simulation.shortfalls(parted, counted) returned _ {
+    identical(parted, self) and counted == contact
+  }
+
   before = [contact.first, contact.second].map(name => (name, @entry_count(name)))
   prints_messages = @settings.prints_messages
   Tally { sent, lost } = @radio.connect(edit @laptops, contact, transmission => {
@@ -199,13 +204,30 @@ fn Simulation.meet(edit self, contact: Contact, print: fn(Str)) {
     "{name} {verb} {@entry_count(name) - had}"
   })
 
-  in_both = @laptops[contact.first].journal.count_shared(@laptops[contact.second].journal)
-  for (name, peer) in [(contact.first, contact.second), (contact.second, contact.first)] {
-    lacking = @entry_count(peer) - in_both
-    if lacking > 0 { outcomes.push("{name} still lacks {lacking}") }
-  }
-
+  for (name, count) in @shortfalls(contact) { outcomes.push("{name} still lacks {count}") }
   print("{contact.first} meets {contact.second}: {sent} sent, {lost} lost, {outcomes.join(", ")}")
+}
+
+// Each laptop of the contact that lacks some of the other's entries, and how many.
+fn Simulation.shortfalls(self, contact: Contact) -> List<(Text, Int)> {
+  claim result.is_empty() == have_same_entries(@laptops[contact.first], @laptops[contact.second])
+  claim @tells_lack(result, contact.first, contact.second)
+  claim @tells_lack(result, contact.second, contact.first)
+
+  first = @laptops[contact.first].journal
+  second = @laptops[contact.second].journal
+  in_both = first.count_shared(second)
+  var found = List<(Text, Int)>()
+  if second.entries.size > in_both { found.push((contact.first, second.entries.size - in_both)) }
+  if first.entries.size > in_both { found.push((contact.second, first.entries.size - in_both)) }
+  found
+}
+
+spec fn Simulation.tells_lack(self, listed: [(Text, Int)], name: Text, peer: Text) -> Bool {
+  lacking = @laptops[name].journal.count_lacking(@laptops[peer].journal)
+  (lacking == 0 or any shortfall in listed { shortfall.0 == name }) and every shortfall in listed {
+    shortfall.0 != name or (shortfall.1 == lacking and lacking > 0)
+  }
 }
 
 fn describe(message: Message) -> Text {
