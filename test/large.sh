@@ -78,3 +78,21 @@ expect_line '== near s7, for amal: 100,000 scans within 2147483647 mm'
 expect_line '  hub, 2147483647 mm away, at 2147483647 0 0 3'
 expect_line '== near t99999, for amal: 0 scans within 2147483647 mm'
 [ "$(grep -c ' mm away, ' out)" -eq 200000 ]
+
+# 100,000 Arabic names, and a refused retraction for each link. All but the last are made good.
+awk 'BEGIN {
+  print "laptops amal badr"
+  for (i = 1; i <= 100000; i++) {
+    print "link amal door قاعة" i, "1000 0 0 0"
+    print "retract badr amal:" i
+  }
+  for (i = 1; i < 100000; i++) print "retract amal amal:" i
+  print "meet amal badr for 4"
+  print "sync"
+}' > refusals
+timeout 60 "$PROGRAM" run refusals > out
+gains='amal meets badr: 4 sent, 0 lost, amal gains 1, badr gains 1'
+expect_line "$gains, amal still lacks 99999, badr still lacks 199998"
+expect_line '== badr never retracted amal:100000: it had no such link when it tried'
+[ "$(grep -c ' never retracted ' out)" -eq 1 ]
+[ "$(grep -c "$(printf '\342\200\216')" out)" -eq 100000 ]
