@@ -1,9 +1,10 @@
 # Notes
 
 ## Open questions about the spec
-- Should `near` say when the laptop has other groups? Their scans may be close by in the tomb, but
-  their positions are in other frames, so no distance to them is known, and listing them would break
-  rule 3. For now it leaves them out without a word.
+- Should a name with no letters get U+200E in a table too? After `link a 1 قاعة 4000 250 -500 1` and
+  `link a قاعة 12 7 8 9 0`, the first letter in scan 12's row is Arabic, under "placed from". A viewer
+  that takes each line's direction from its first letter still reverses that row. For now only names
+  with a right-to-left character are marked, and only in the `scan` column, as the owner asked.
 
 ## Rules that must always hold
 1. Laptops with the same remaining links show exactly the same positions, whatever order those
@@ -52,6 +53,9 @@ The owner has settled these:
   links that miss by 8 mm in opposite directions both pass a tolerance of 10 mm.
 - A crash destroys memory, but not the disk. A laptop that lost its disk would have to come back under
   a new name, or it would use its entries' ids again.
+- `near` leaves out other groups without a word, and doesn't say when a position is in doubt.
+- Loops with very different misses can share a task, so noise can keep a large mistake out of every task.
+- A last line with no line break is played like any other, even if it was cut short.
 
 The rest:
 
@@ -72,6 +76,8 @@ The rest:
   scan's name means the same scan on every laptop. A name is one word, with no `#`, and no control or
   invisible character. That rules out the zero-width joiners of some Persian words and emoji too, and
   the format characters that arrange hieroglyphs or span Arabic numbers.
+- Only U+200E is dropped from a word's ends, and that goes for every word, even a keyword or a number.
+  Where a direction mark is refused, the message calls it a control character.
 - A link joins two different scans, and each of its lengths fits in 32 bits (about 2,147 km).
 - If a line repeats `for`, `loss`, `delay` or `repeat`, the last one counts.
 - A delayed message is dropped if its contact is cut short before it arrives, but isn't counted as lost.
@@ -80,6 +86,8 @@ The rest:
 - A laptop refuses to retract a link that it doesn't have. The run says so and carries on, since that
   can depend on which messages were lost. It saves a blank entry in its place, which is sent and
   counted like any other. Retracting a link twice is harmless.
+- A "never retracted" line is printed even for an id that never names a link.
+- "Still lacks" counts retractions and blanks as well as links, with no commas, as "gains" does.
 - Retractions are sent before links, and the two laptops in a contact take turns.
 - A laptop saves its own entries at once, and those that it receives whenever the radio is quiet or
   the contact ends. So a crash only loses something in a contact that's cut short.

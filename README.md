@@ -235,6 +235,9 @@ Laptops and contacts:
 - A contact that ends by itself and loses no message leaves both laptops with all the entries that
   either had. That holds after any earlier events, with late and repeated messages, and if a laptop
   crashes as they part. After a `sync`, all the laptops have the same entries.
+- Once two laptops have parted, and any crash has happened, the count for each one's "still lacks" is
+  exactly how many of the other's saved entries it doesn't have. Neither is found to lack any if, and
+  only if, they have the same entries.
 
 Scripts, once they've been read:
 
@@ -254,12 +257,20 @@ What's handed over for printing:
 - A report has every scan, under its own frame and no other, and every reported link and no other.
 - An audit has every task and every unchecked link, and no other.
 - `near` has each scan that it found, once and in order, and no other.
+- For every `retract` line, its laptop ends with a retraction of that id, or there's a "never retracted"
+  line for it after the final report, never both.
 
 ## What's only tested
 
 - The printed text, headings and counts included. One test reads back the reports of generated surveys,
   and checks each position, frame, "placed from", loop and count against each laptop's entries. The
   lines that tell of each event, and the text of audits, are checked on examples.
+- The text and order of "still lacks" and "never retracted", and that there's no extra or repeated one.
+  On generated scripts, they're compared with each laptop's entries.
+- That just the right-to-left names are marked in a table, that a name copied from one means the same
+  scan, and that no name holds a format character.
+- That the steps for working from an audit get rid of every wrong link. That's tried on generated
+  surveys in which the other measurements are exact, and mistakes don't cancel out.
 - The text that `near` prints. On generated surveys, it's compared with lines that are worked out from
   the positions that `show` prints.
 - That tasks are chosen by most loops and then by id, and the order of a task's loops and links. Whole
@@ -271,7 +282,7 @@ What's handed over for printing:
   message, and that `crash` does crash its laptop.
 - Reading scripts and options, that a run uses the options it was given, such as the tolerance, and
   `invent`. Names are tried with each of Unicode's letters, marks, numbers, punctuation marks, symbols,
-  spaces, and control and ignorable characters.
+  spaces, and control, format and ignorable characters.
 
 The program checks as it runs that no number overflows, and that each laptop joins once, before it's
 used. The disk is simulated in memory, and a save is taken to be all or nothing.
@@ -282,7 +293,8 @@ Start with src/laptop.stet, which has the protocol, and src/layout.stet, which h
 src/audit.stet has the audit and its claims, and src/worklist.stet chooses the tasks. src/proofs/ has
 the longer arguments, such as why a contact leaves two laptops with the same entries.
 
-A laptop reads its whole journal for each summary, so a run's time grows with links times contacts.
+A laptop reads its whole journal for each summary, and one is read again to count what's still lacking
+after a contact, so a run's time grows with links times contacts.
 10,000 scans and 5,000 contacts among five laptops take about 4 seconds.
 An audit of them adds a few hundredths of a second. It keeps the reported loops in memory, though, so
 if thousands of loops miss and each has thousands of links, it needs more memory than their printed

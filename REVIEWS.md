@@ -1,5 +1,8 @@
 # Reviews
 
+The owner has since settled the questions in the first two reviews. README.md and NOTES.md say what
+holds today.
+
 ## 2027-01-08, of commit 96125ec
 
 **No bug found.**
