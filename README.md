@@ -62,7 +62,7 @@ with 2 for a wrong option or a file that it can't read, and with 101 if it can't
 | `laptops NAME...` | These laptops join the survey. |
 | `link LAPTOP FROM TO X Y Z TURNS` | The laptop records that scan TO is at X, Y, Z millimeters along FROM's own axes, and is turned by TURNS quarter turns, from -3 to 3. Z is up, and one turn takes the x axis to the y axis. |
 | `retract LAPTOP LINK` | The laptop withdraws a link, whoever recorded it. A link's id is like `amal:3`, which is amal's third `link` or `retract` line, counting any retraction that was refused. |
-| `meet A B` | Two laptops swap entries by radio. Add `for N` to part them after N messages, `lose N` to lose the Nth, and `crash A` to crash A as they part, before it saves what has just come. If B parts without N of the entries that A has saved, the line that's printed ends with `B still lacks N`, and likewise for A. |
+| `meet A B` | Two laptops swap entries by radio. Add `for N` to part them after N messages, `lose N` to lose the Nth, and `crash A` to crash A as they part, before it saves what has just come. For each laptop that parts without some of the other's saved entries, the line that's printed adds how many, as in `B still lacks 3`. |
 | `faults loss P delay P repeat P` | Sets the radio's chance of each fault, in percent. Those left out are 0. They're tried in this order, and a message suffers one at most, so `loss 50 delay 50` delays a quarter of them. |
 | `sync` | All the laptops meet by cable, with no faults. |
 | `show LAPTOP` | Prints that laptop's positions, groups and loops now. |

@@ -68,8 +68,7 @@ pub fn run(script: Script, settings: Settings, print: fn(Str)) {
   claim before Simulation.show_all(_, _) { Simulation.play.calls.size == script.events.size }
   claim Simulation.show_all returned _
 
-  // After that, each retraction that a laptop tried is reported if, and only if, it doesn't have
-  // it.
+  // After that, a laptop has each retraction that it tried, or that's reported, never both.
   claim before print_never_retracted(_, _, _) { Simulation.show_all returned _ }
   claim every Simulation.show_all(ended, _) returned _ {
     every event in script.events {
