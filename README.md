@@ -69,7 +69,8 @@ with 2 for a wrong option or a file that it can't read, and with 101 if it can't
 | `audit LAPTOP` | Prints an audit of that laptop's remaining links now. |
 | `near LAPTOP SCAN MM` | Lists the other scans of SCAN's group that are within MM millimeters of it in a straight line, by that laptop's positions now. MM is from 0 to 2147483647. |
 
-A `#` starts a comment. Lines end with LF or CR LF, and any other line break inside one is refused.
+A `#` starts a comment. Lines end with LF or CR LF, and any other line break inside one is refused. A last
+line with no line break is played like any other, even if it was cut short.
 
 A name is one word. Control and invisible characters are refused, including U+2800, the blank braille
 cell, and every format character (Unicode's category Cf). **Names that merely look alike are different
@@ -79,7 +80,8 @@ stretching mark, U+0640. A slip like that can hide a loop.
 In a table's `scan` column, a name with a right-to-left character, such as an Arabic letter, has U+200E
 just before and after it. These marks take no width, and stop the name from reversing its row's numbers
 on screen. They're dropped from either end of a script's word, so you can copy such a name into a
-script. Inside a word, or alone, U+200E is refused.
+script. Inside a word, or alone, U+200E is refused. No other name gets marks, so some viewers still
+reverse the row of a name with no letters, such as `12`, if it's placed from an Arabic name.
 
 ## Working from an audit
 
@@ -108,7 +110,8 @@ if it's on no loop.
    and record another between those parts, even between the same two scans. That puts it on a loop.
 3. **Audit again.** With several wrong links, or a miss near the tolerance, a wrong link may be cleared
    or left out of the tasks. If a task comes back with only links that you've confirmed and recorded,
-   measure the other links of its loops, which `show` prints.
+   measure the other links of its loops, which `show` prints. Loops with very different misses can
+   share a task, so noise can keep even one large mistake out of every task.
 
 **Never paste a copy of a link in place of measuring it.** A copy agrees with its original, so it can
 clear that link even if it's wrong.
@@ -173,7 +176,8 @@ through the unchecked link, so a copy would clear it even if it's wrong.
 
 Distances are rounded up, and a scan at exactly MM is listed. The nearest come first, by the printed
 distance, and ties go by name. Scans in other groups are never listed, since no chain of links says
-how far away they are. If the laptop hasn't heard of the scan, the run says so and carries on.
+how far away they are. If the laptop hasn't heard of the scan, the run says so and carries on. It
+doesn't say when a position is in doubt.
 
 ## What's proved
 
