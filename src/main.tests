@@ -949,3 +949,223 @@ test "what a laptop lacks includes retractions and blanks, and has no commas" wi
       == "a meets b: 0 sent, 0 lost, a gains 0, b gains 0, b still lacks 1000"
   })
 }
+
+test "a peer that misses a retraction uses its link until the next contact" with scenarios {
+  input = """
+    laptops a b
+    link a x y 1000 0 0 0
+    retract a a:1
+    retract b a:1
+    meet a b for 5 lose 3
+    show b
+    meet b a
+    """
+  stdout = """
+    a records a:1, from x to y
+    a retracts a:1
+    b can't retract a:1: it has no such link
+      1. a sends its summary: delivered
+      2. b sends its summary: delivered
+      3. a sends retraction of a:1: lost
+      4. b sends blank b:1: delivered
+      5. a sends link a:1: delivered
+    a meets b: 5 sent, 1 lost, a gains 1, b gains 1, b still lacks 1
+    == b: 2 scans in 1 group, 0 loops over 10 mm
+    frame of x
+      scan     x  y  z  turns  placed from
+      x        0  0  0      0  -
+      y     1000  0  0      0  x (a:1)
+      1. b sends its summary: delivered
+      2. a sends its summary: delivered
+      3. b sends "up to date": delivered
+      4. a sends retraction of a:1: delivered
+      5. b sends its summary: delivered
+      6. a sends "up to date": delivered
+    b meets a: 6 sent, 0 lost, b gains 1, a gains 0
+    end of script
+    == a, b: 2 scans in 2 unconnected groups, 0 loops over 10 mm
+    frame of x
+      scan  x  y  z  turns  placed from
+      x     0  0  0      0  -
+    frame of y
+      scan  x  y  z  turns  placed from
+      y     0  0  0      0  -
+
+    """
+  with_tool(() => {
+    expect run_command("run --messages", input: input) == CommandResult { stdout }
+  })
+}
+
+test "`faults` lasts until the next one, and doesn't affect a sync" with scenarios {
+  input = """
+    laptops a b c
+    link a x y 1000 0 0 1
+    link c y z 500 0 0 0
+    faults loss 100
+    meet a c
+    faults
+    meet b c
+    faults loss 100
+    sync
+    """
+  stdout = """
+    a records a:1, from x to y
+    c records c:1, from y to z
+    a meets c: 10 sent, 10 lost, a gains 0, c gains 0, a still lacks 1, c still lacks 1
+    b meets c: 6 sent, 0 lost, b gains 1, c gains 0
+    all laptops sync by cable
+    end of script
+    == a, b, c: 3 scans in 1 group, 0 loops over 10 mm
+    frame of x
+      scan     x    y  z  turns  placed from
+      x        0    0  0      0  -
+      y     1000    0  0      1  x (a:1)
+      z     1000  500  0      1  y (c:1)
+
+    """
+  with_tool(() => {
+    expect run_command("run", input: input) == CommandResult { stdout }
+  })
+}
+
+test "`near` leaves out other groups, including one that a retraction has split off"
+    with scenarios {
+  input = """
+    laptops a
+    link a door hall 1000 0 0 0
+    link a hall well 1000 0 0 0
+    link a crypt niche 1000 0 0 0
+    near a door 5000
+    retract a a:2
+    near a door 5000
+    near a well 5000
+    """
+  stdout = """
+    a records a:1, from door to hall
+    a records a:2, from hall to well
+    a records a:3, from crypt to niche
+    == near door, for a: 2 scans within 5000 mm
+      hall, 1000 mm away, at 1000 0 0 0
+      well, 2000 mm away, at 2000 0 0 0
+    a retracts a:2
+    == near door, for a: 1 scan within 5000 mm
+      hall, 1000 mm away, at 1000 0 0 0
+    == near well, for a: 0 scans within 5000 mm
+    end of script
+    == a: 5 scans in 3 unconnected groups, 0 loops over 10 mm
+    frame of crypt
+      scan      x  y  z  turns  placed from
+      crypt     0  0  0      0  -
+      niche  1000  0  0      0  crypt (a:3)
+    frame of door
+      scan     x  y  z  turns  placed from
+      door     0  0  0      0  -
+      hall  1000  0  0      0  door (a:1)
+    frame of well
+      scan  x  y  z  turns  placed from
+      well  0  0  0      0  -
+
+    """
+  with_tool(() => {
+    expect run_command("run", input: input) == CommandResult { stdout }
+  })
+}
+
+test "a file can have CR LF, comments, signs, leading zeros and accents" with scenarios {
+  lines = [
+    "laptops a  # the only team",
+    "",
+    "link a door entr\u{e9}e +1000 0 0 -1",
+    "link a door entre\u{301}e 01006 8 0 3",
+    "link a door entr\u{e9}e 1010 1 0 3",
+  ]
+  stdout = """
+    a records a:1, from door to entrée
+    a records a:2, from door to entrée
+    a records a:3, from door to entrée
+    end of script
+    == a: 2 scans in 1 group, 1 loop over 10 mm
+    frame of door
+      scan       x  y  z  turns  placed from
+      door       0  0  0      0  -
+      entrée  1000  0  0      3  door (a:1)
+    loop closed by a:3 misses by 11 mm
+      door (a:3) entrée (a:1) door
+
+    """
+  with_tool(() => {
+    scenarios.write_file("day1.survey", "{lines.join("\r\n")}\r\n")
+    expect run_command("run day1.survey") == CommandResult { stdout }
+  })
+}
+
+test "a name that two teams both use joins their groups, with no loop" with scenarios {
+  input = """
+    laptops a b
+    link a door s1 1000 0 0 0
+    link b crypt s1 0 2000 0 0
+    link b S1 well 0 0 -3000 0
+    sync
+    """
+  stdout = """
+    a records a:1, from door to s1
+    b records b:1, from crypt to s1
+    b records b:2, from S1 to well
+    all laptops sync by cable
+    end of script
+    == a, b: 5 scans in 2 unconnected groups, 0 loops over 10 mm
+    frame of S1
+      scan  x  y      z  turns  placed from
+      S1    0  0      0      0  -
+      well  0  0  -3000      0  S1 (b:2)
+    frame of crypt
+      scan       x     y  z  turns  placed from
+      crypt      0     0  0      0  -
+      door   -1000  2000  0      0  s1 (a:1)
+      s1         0  2000  0      0  crypt (b:1)
+
+    """
+  with_tool(() => {
+    expect run_command("run", input: input) == CommandResult { stdout }
+  })
+}
+
+test "a name with no right-to-left character gets no marks, even if it has no letters"
+    with scenarios {
+  input = """
+    laptops a
+    link a 1 قاعة 4000 250 -500 1
+    link a قاعة 12 7 8 9 0
+    """
+  stdout = """
+    a records a:1, from 1 to قاعة
+    a records a:2, from قاعة to 12
+    end of script
+    == a: 3 scans in 1 group, 0 loops over 10 mm
+    frame of 1
+      scan     x    y     z  turns  placed from
+      1        0    0     0      0  -
+      12    3992  257  -491      1  قاعة (a:2)
+      \u{200e}قاعة\u{200e}  4000  250  -500      1  1 (a:1)
+
+    """
+  with_tool(() => {
+    expect run_command("run", input: input) == CommandResult { stdout }
+  })
+}
+
+test "a mistake on a later line means that nothing is printed" with scenarios {
+  input = "laptops a\nlink a door hall 1000 0 0 0\nshow a\nlink a hall well 1000 0 0 90\n"
+  stderr = "scans: line 4: `90` isn't a number of quarter turns from -3 to 3\n"
+  with_tool(() => {
+    expect run_command("run", input: input) == CommandResult { exit_code: 1, stderr }
+  })
+}
+
+test "a script that's missing is named" with scenarios {
+  stderr = "scans: \"missing.survey\": no such file or folder\n"
+  with_tool(() => {
+    expect run_command("run missing.survey") == CommandResult { exit_code: 2, stderr }
+  })
+}
