@@ -64,6 +64,18 @@ pub spec fn have_same_entries(a: Laptop, b: Laptop) -> Bool {
   a.journal.includes(b.journal) and b.journal.includes(a.journal)
 }
 
+// No laptop has lost or changed an entry that it had saved in `earlier`.
+pub spec fn keeps_journals(laptops: Laptops, earlier: Laptops) -> Bool {
+  every name, laptop in earlier {
+    laptops.get(name) is some(later) and later.journal.includes(laptop.journal)
+  }
+}
+
+// They're the same laptops, and none has given out an id since `earlier`.
+pub spec fn keeps_numbering(laptops: Laptops, earlier: Laptops) -> Bool {
+  every name: Text { laptops.get(name)?.authored == earlier.get(name)?.authored }
+}
+
 // Runs a whole contact, and calls `observe` as each message is sent.
 pub fn Radio.connect(
   edit self,

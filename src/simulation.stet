@@ -1,9 +1,13 @@
 // Plays a script's events on simulated laptops, and prints what happens.
+import ./cable { all_have_same_entries }
 import ./geometry { Distance }
 import ./journal { EntryId }
 import ./laptop { Laptop, Message }
 import ./layout { Layout }
-import ./radio { Contact, Laptops, Radio, Tally, are_consistent, have_same_entries }
+import ./radio {
+  Contact, Laptops, Radio, Tally, are_consistent, have_same_entries, keeps_journals,
+  keeps_numbering,
+}
 import ./report { print_audit, print_layout, print_nearby }
 import ./script { Event, Script }
 
@@ -27,23 +31,6 @@ type Simulation {
 
   // No event makes a laptop lose or change an entry that it has saved.
   claim every method { keeps_journals(@laptops, old @laptops) }
-
-spec fn keeps_journals(laptops: Laptops, earlier: Laptops) -> Bool {
-  every name, laptop in earlier {
-    laptops.get(name) is some(later) and later.journal.includes(laptop.journal)
-  }
-}
-
-spec fn all_have_same_entries(laptops: Laptops) -> Bool {
-  every _, a in laptops {
-    every _, b in laptops { have_same_entries(a, b) }
-  }
-}
-
-// They're the same laptops, and none has given out an id since `earlier`.
-spec fn keeps_numbering(laptops: Laptops, earlier: Laptops) -> Bool {
-  every name: Text { laptops.get(name)?.authored == earlier.get(name)?.authored }
-}
 
 // The laptop has saved a retraction of the link, by any author.
 spec fn has_retracted(laptops: Laptops, name: Text, link: EntryId) -> Bool {
@@ -171,7 +158,7 @@ fn Simulation.play(edit self, event: Event, print: fn(Str)) {
     :meet(contact) => @meet(contact, print)
     :faults(faults) => @radio.faults = faults
     :sync => {
-      @sync()
+      cable.sync(edit @laptops)
       print("all laptops sync by cable")
     }
     :show(name) => print_layout([name], @layout(name), @settings.tolerance, print)
@@ -239,39 +226,6 @@ fn describe(message: Message) -> Text {
       :blank => "blank {entry.id}"
     }
   }
-}
-
-// The first laptop collects every entry on its first round, and hands them out on its second.
-fn Simulation.sync(edit self) {
-  claim all_have_same_entries(@laptops)
-  claim keeps_numbering(@laptops, old @laptops)
-
-  names = @laptops.keys()
-  first = names.first() else return
-  for at, second in names[1..] {
-    invariant every name: Text { @laptops.has(name) == names.has(name) }
-    invariant keeps_numbering(@laptops, old @laptops)
-    invariant every name in names[..at + 1] {
-      @laptops[first].journal.includes(@laptops[name].journal)
-    }
-
-    @connect_by_cable(Contact { first, second })
-  }
-
-  spec pooled = @laptops[first].journal
-  for at, second in names[1..] {
-    invariant every name: Text { @laptops.has(name) == names.has(name) }
-    invariant keeps_numbering(@laptops, old @laptops)
-    invariant every name in names { pooled.includes(@laptops[name].journal) }
-    invariant every name in names[..at + 1] { @laptops[name].journal.includes(pooled) }
-
-    @connect_by_cable(Contact { first, second })
-  }
-}
-
-fn Simulation.connect_by_cable(edit self, contact: Contact) {
-  var cable = Radio(@settings.seed)  // A new Radio has no faults.
-  _ = cable.connect(edit @laptops, contact, _ => {})
 }
 
 fn Simulation.show_all(self, print: fn(Str)) {
