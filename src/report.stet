@@ -1,12 +1,15 @@
-// Shows a layout, its audit or a scan's neighbors as text. It's printed as it's made, since a large
-// survey can have many long loops.
+// Shows a layout, its audit, a scan's neighbors or a contact as text. It's printed as it's made,
+// since a large survey can have many long loops.
 import unicode
 import ./audit { Audit, Unchecked }
 import ./direction { marked }
 import ./geometry { Distance, Miss, Offset, Pose, Radius }
 import ./journal { Link, Scan }
+import ./laptop { Message }
 import ./layout { Conflict, Layout }
+import ./meeting { Outcome }
 import ./nearby { Neighbor, neighbors_of }
+import ./radio { Contact, Tally, Transmission }
 import ./worklist { Task }
 
 // `owners` are the laptops that have this layout.
@@ -159,4 +162,33 @@ pub fn print_nearby(owner: Str, layout: Layout, center: Scan, radius: Radius, pr
 fn print_neighbor(neighbor: Neighbor, print: fn(Str)) {
   Offset { x, y, z, turns } = neighbor.offset
   print("  {neighbor.scan}, {neighbor.distance} mm away, at {x} {y} {z} {turns}")
+}
+
+pub fn print_meeting(contact: Contact, outcome: Outcome, print: fn(Str)) {
+  gains = outcome.gains.map(gain => {
+    verb = if contact.crashing.has(gain.laptop) { "crashes and keeps" } else { "gains" }
+    "{gain.laptop} {verb} {gain.count}"
+  })
+
+  lacks = outcome.shortfalls.map(shortfall => "{shortfall.laptop} still lacks {shortfall.count}")
+  counts = (gains + lacks).join(", ")
+  Tally { sent, lost } = outcome.tally
+  print("{contact.first} meets {contact.second}: {sent} sent, {lost} lost, {counts}")
+}
+
+pub fn print_transmission(transmission: Transmission, print: fn(Str)) {
+  Transmission { number, sender, message, fate } = transmission
+  print("  {number}. {sender} sends {describe_message(message)}: {fate.name}")
+}
+
+fn describe_message(message: Message) -> Text {
+  match message {
+    :summary(_) => "its summary"
+    :up_to_date => "\"up to date\""
+    :entry(entry) => match entry.content {
+      :link(_) => "link {entry.id}"
+      :retraction(link) => "retraction of {link}"
+      :blank => "blank {entry.id}"
+    }
+  }
 }

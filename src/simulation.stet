@@ -2,13 +2,11 @@
 import ./cable { all_have_same_entries }
 import ./geometry { Distance }
 import ./journal { EntryId }
-import ./laptop { Laptop, Message }
+import ./laptop { Laptop }
 import ./layout { Layout }
-import ./radio {
-  Contact, Laptops, Radio, Tally, are_consistent, have_same_entries, keeps_journals,
-  keeps_numbering,
-}
-import ./report { print_audit, print_layout, print_nearby }
+import ./meeting { are_true_shortfalls }
+import ./radio { Contact, Laptops, Radio, are_consistent, keeps_journals, keeps_numbering }
+import ./report { print_audit, print_layout, print_meeting, print_nearby, print_transmission }
 import ./script { Event, Script }
 
 pub data Settings {
@@ -172,60 +170,16 @@ fn Simulation.meet(edit self, contact: Contact, print: fn(Str)) {
   claim Radio.connect(contact: contact) returned _ and @radio.faults == old @radio.faults
 
   // What's lacking is counted once they've parted, and any crash has happened.
-  claim any Simulation.shortfalls(parted, counted) returned _ {
-    identical(parted, self) and counted == contact
+  claim any print_meeting(met, outcome, _) returned _ {
+    met == contact and are_true_shortfalls(outcome.shortfalls, @laptops, contact)
   }
 
-  before = [contact.first, contact.second].map(name => (name, @entry_count(name)))
   prints_messages = @settings.prints_messages
-  Tally { sent, lost } = @radio.connect(edit @laptops, contact, transmission => {
-    if prints_messages {
-      radio.Transmission { number, sender, message, fate } = transmission
-      print("  {number}. {sender} sends {describe(message)}: {fate.name}")
-    }
+  outcome = meeting.hold(edit @radio, edit @laptops, contact, transmission => {
+    if prints_messages { print_transmission(transmission, print) }
   })
 
-  var outcomes = before.map(((name, had)) => {
-    verb = if contact.crashing.has(name) { "crashes and keeps" } else { "gains" }
-    "{name} {verb} {@entry_count(name) - had}"
-  })
-
-  for (name, count) in @shortfalls(contact) { outcomes.push("{name} still lacks {count}") }
-  print("{contact.first} meets {contact.second}: {sent} sent, {lost} lost, {outcomes.join(", ")}")
-}
-
-// Each laptop of the contact that lacks some of the other's entries, and how many.
-fn Simulation.shortfalls(self, contact: Contact) -> List<(Text, Int)> {
-  claim result.is_empty() == have_same_entries(@laptops[contact.first], @laptops[contact.second])
-  claim @tells_lack(result, contact.first, contact.second)
-  claim @tells_lack(result, contact.second, contact.first)
-
-  first = @laptops[contact.first].journal
-  second = @laptops[contact.second].journal
-  in_both = first.count_shared(second)
-  var found = List<(Text, Int)>()
-  if second.entries.size > in_both { found.push((contact.first, second.entries.size - in_both)) }
-  if first.entries.size > in_both { found.push((contact.second, first.entries.size - in_both)) }
-  found
-}
-
-spec fn Simulation.tells_lack(self, listed: [(Text, Int)], name: Text, peer: Text) -> Bool {
-  lacking = @laptops[name].journal.count_lacking(@laptops[peer].journal)
-  (lacking == 0 or any shortfall in listed { shortfall.0 == name }) and every shortfall in listed {
-    shortfall.0 != name or (shortfall.1 == lacking and lacking > 0)
-  }
-}
-
-fn describe(message: Message) -> Text {
-  match message {
-    :summary(_) => "its summary"
-    :up_to_date => "\"up to date\""
-    :entry(entry) => match entry.content {
-      :link(_) => "link {entry.id}"
-      :retraction(link) => "retraction of {link}"
-      :blank => "blank {entry.id}"
-    }
-  }
+  print_meeting(contact, outcome, print)
 }
 
 fn Simulation.show_all(self, print: fn(Str)) {
@@ -346,5 +300,3 @@ fn Simulation.views(self) -> List<View> {
 fn Simulation.layout(self, name: Str) -> Layout {
   Layout.of(@laptops[name].journal, @settings.tolerance)
 }
-
-fn Simulation.entry_count(self, name: Str) -> Int { @laptops[name].journal.entries.size }
