@@ -1,10 +1,10 @@
-// Shows a layout, its audit, a scan's neighbors or a contact as text. It's printed as it's made,
-// since a large survey can have many long loops.
+// Shows layouts, audits, a scan's neighbors, contacts and refusals as text. It's printed as it's
+// made, since a large survey can have many long loops.
 import unicode
 import ./audit { Audit, Unchecked }
 import ./direction { marked }
 import ./geometry { Distance, Miss, Offset, Pose, Radius }
-import ./journal { Link, Scan }
+import ./journal { EntryId, Link, Scan }
 import ./laptop { Message }
 import ./layout { Conflict, Layout }
 import ./meeting { Outcome }
@@ -42,6 +42,10 @@ pub fn print_layout(owners: [Text], layout: Layout, tolerance: Distance, print: 
   }
 
   for conflict in layout.conflicts { print_loop(layout, conflict, print) }
+}
+
+pub spec fn was_shown(name: Text) -> Bool {
+  any print_layout(owners, _, _, _) returned _ { owners.has(name) }
 }
 
 spec fn was_printed(scan: Scan, frame: Scan) -> Bool {
@@ -130,6 +134,10 @@ pub fn print_audit(owners: [Text], layout: Layout, print: fn(Str)) {
   for listed in unchecked { print_unchecked(listed, print) }
 }
 
+pub spec fn was_audited(name: Text) -> Bool {
+  any print_audit(owners, _, _) returned _ { owners.has(name) }
+}
+
 fn print_task(layout: Layout, task: Task, print: fn(Str)) {
   closing = task.loops.map(at => "{layout.conflicts[at].link.id}")
   print(
@@ -191,4 +199,12 @@ fn describe_message(message: Message) -> Text {
       :blank => "blank {entry.id}"
     }
   }
+}
+
+pub fn print_never_retracted(name: Text, link: EntryId, print: fn(Str)) {
+  print("== {name} never retracted {link}: it had no such link when it tried")
+}
+
+pub spec fn was_reported(name: Text, link: EntryId) -> Bool {
+  print_never_retracted(name: name, link: link) returned _
 }

@@ -139,7 +139,7 @@ fn played(steps: [(Team, Step)], tolerance: Distance) -> Simulation {
 
 fn expect_true_report(steps: [(Team, Step)], tolerance: Distance) {
   var simulation = played(steps, tolerance), lines = List<Text>()
-  simulation.show_all(line => lines.push(line))
+  print_views(simulation.laptops, tolerance, prints_audits: false, line => lines.push(line))
   sections = read_back(lines)
   expect sections.flat_map(section => section.owners()).sorted() == ["amal", "badr", "carla"]
   for name, laptop in copy simulation.laptops {
@@ -265,7 +265,7 @@ test "a laptop ends with each retraction it tried, or the last lines say so, nev
   var simulation = Simulation(settings), expected = List<Text>(), lines = List<Text>()
   for event in survey.events { expected += simulation.printed_by(event) }
   expected.push("end of script")
-  simulation.show_all(line => expected.push(line))
+  print_views(simulation.laptops, 10, prints_audits: true, line => expected.push(line))
 
   // This goes by the script and the journals, and not by which lines were refused.
   for event in survey.events {
