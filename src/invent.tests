@@ -7,7 +7,7 @@ type Few = Int where 1 <= it <= 5
 fn played(plan: Plan, tolerance: Int) -> List<Text> {
   var survey = Script(), lines = List<Text>()
   write_script(plan, line => survey.add_line(line) catch bad { panic("{bad.reason}") })
-  settings = Settings { tolerance, seed: plan.seed, prints_messages: false }
+  settings = Settings { tolerance, seed: plan.seed, prints_messages: false, prints_audits: false }
   simulation.run(survey, settings, line => lines.push(line))
   lines
 }

@@ -1,8 +1,8 @@
-// Plays a script's events on simulated laptops, and prints what happens.
+// Plays a script's events on simulated laptops, one at a time.
 import ./cable { all_have_same_entries }
 import ./final_report { Refusal, has_retracted, is_layout_of, print_refusals, print_views }
 import ./geometry { Distance }
-import ./journal { EntryId }
+import ./journal { Content, EntryId }
 import ./laptop { Laptop }
 import ./layout { Layout }
 import ./meeting { are_true_shortfalls }
@@ -13,12 +13,7 @@ import ./report {
 }
 import ./script { Event, Script }
 
-pub data Settings {
-  tolerance: Distance,
-  seed: Int,
-  prints_messages: Bool,
-  prints_audits: Bool = false,
-}
+pub data Settings { tolerance: Distance, seed: Int, prints_messages: Bool, prints_audits: Bool }
 
 type Simulation {
   settings: Settings,
@@ -30,10 +25,6 @@ type Simulation {
 
   // No event makes a laptop lose or change an entry that it has saved.
   claim every method { keeps_journals(@laptops, old @laptops) }
-
-spec fn Simulation.remembers_retract(self, name: Text, link: EntryId) -> Bool {
-  has_retracted(@laptops, name, link) or @refusals.has(Refusal { laptop: name, link })
-}
 
 pub fn run(script: Script, settings: Settings, print: fn(Str)) {
   // Every event is played once, in order, and then comes the final report.
@@ -76,60 +67,17 @@ fn Simulation.new(settings: Settings) -> Simulation {
   Simulation { settings, radio: Radio(settings.seed) }
 }
 
-spec fn ids_taken(event: Event, name: Text) -> Int {
-  match event {
-    :link(author, _) | :retract(author, _) if author == name => 1
-    else => 0
-  }
-}
-
 fn Simulation.play(edit self, event: Event, print: fn(Str)) {
-  // A link's id follows from the script alone, whatever the radio does. Its number is the count of
-  // that laptop's `link` and `retract` events so far.
-  claim every name, laptop in @laptops {
-    laptop.authored == ((old @laptops).get(name)?.authored else 0) + ids_taken(event, name)
+  spec earlier = old self
+  claim @has_played(event, earlier) and @has_done_no_more(event, earlier)
+
+  // What's printed for a laptop only ever comes from its own layout.
+  claim before print_layout(owners, shown, stated, _) {
+    stated == earlier.settings.tolerance and earlier.gives_layout(shown, owners)
   }
 
-  // Each event is played as it's written.
-  claim if event is :link(name, measurement) { @laptops[name].last_wrote(:link(measurement)) }
-  claim if event is :retract(name, link) {
-    had_link = (old @laptops)[name].journal.entries.get(link) is some(:link(_))
-    @laptops[name].last_wrote(if had_link { :retraction(link) } else { :blank })
-  }
-
-  claim if event is :retract(name, link) { @remembers_retract(name, link) }
-  claim every refusal in old @refusals { @refusals.has(refusal) }
-
-  claim if event is :meet(contact) { Radio.connect(contact: contact) returned _ }
-  claim @radio.faults == if event is :faults(faults) { faults } else { old @radio.faults }
-  claim if event is :sync { all_have_same_entries(@laptops) }
-  claim if event is :show(name) { was_shown(name) }
-  claim before print_layout(owners, shown, tolerance, _) {
-    tolerance == old @settings.tolerance and is_layout_of(shown, owners, old @laptops, tolerance)
-  }
-
-  // An audit is of the laptop's own layout, and changes nothing.
-  claim if event is :audit(name) {
-    was_audited(name) and identical(self, old self)
-  } else {
-    print_audit never called
-  }
-
-  claim before print_audit(owners, shown, _) {
-    is_layout_of(shown, owners, old @laptops, old @settings.tolerance)
-  }
-
-  // The same goes for a list of nearby scans.
-  claim if event is :near(name, center, radius) {
-    print_nearby(owner: name, center: center, radius: radius) returned _
-      and identical(self, old self)
-  } else {
-    print_nearby never called
-  }
-
-  claim before print_nearby(owner, shown, _, _, _) {
-    is_layout_of(shown, [owner], old @laptops, old @settings.tolerance)
-  }
+  claim before print_audit(owners, shown, _) { earlier.gives_layout(shown, owners) }
+  claim before print_nearby(owner, shown, _, _, _) { earlier.gives_layout(shown, [owner]) }
 
   match event {
     :join(name) => {
@@ -179,4 +127,62 @@ fn Simulation.meet(edit self, contact: Contact, print: fn(Str)) {
 
 fn Simulation.layout(self, name: Str) -> Layout {
   Layout.of(@laptops[name].journal, @settings.tolerance)
+}
+
+// Since `earlier`, the event has been played as it's written.
+spec fn Simulation.has_played(self, event: Event, earlier: Simulation) -> Bool {
+  match event {
+    :join(_) => true
+    :link(name, measurement) => @last_wrote(name, :link(measurement))
+    :retract(name, link) => @last_wrote(
+      name,
+      if earlier.has_link(name, link) { :retraction(link) } else { :blank },
+    ) and @remembers_retract(name, link)
+    :meet(contact) => Radio.connect(contact: contact) returned _
+    :faults(faults) => @radio.faults == faults
+    :sync => all_have_same_entries(@laptops)
+    :show(name) => was_shown(name)
+    :audit(name) => was_audited(name) and identical(self, earlier)
+    :near(name, center, radius) => print_nearby(
+      owner: name,
+      center: center,
+      radius: radius,
+    ) returned _ and identical(self, earlier)
+  }
+}
+
+// Since `earlier`, no refusal has been forgotten, and the event hasn't done another kind's job. So
+// a link's id follows from the script alone, whatever the radio does. Its number is the count of
+// that laptop's `link` and `retract` events so far.
+spec fn Simulation.has_done_no_more(self, event: Event, earlier: Simulation) -> Bool {
+  (every refusal in earlier.refusals { @refusals.has(refusal) })
+    and (event is :faults(_) or @radio.faults == earlier.radio.faults)
+    and (event is :audit(_) or print_audit never called)
+    and (event is :near(_, _, _) or print_nearby never called)
+    and every name, laptop in @laptops {
+      laptop.authored == (earlier.laptops.get(name)?.authored else 0) + ids_taken(event, name)
+    }
+}
+
+spec fn ids_taken(event: Event, name: Text) -> Int {
+  match event {
+    :link(author, _) | :retract(author, _) if author == name => 1
+    else => 0
+  }
+}
+
+spec fn Simulation.last_wrote(self, name: Text, content: Content) -> Bool {
+  @laptops.get(name) is some(laptop) and laptop.last_wrote(content)
+}
+
+spec fn Simulation.has_link(self, name: Text, link: EntryId) -> Bool {
+  @laptops.get(name) is some(laptop) and laptop.journal.entries.get(link) is some(:link(_))
+}
+
+spec fn Simulation.remembers_retract(self, name: Text, link: EntryId) -> Bool {
+  has_retracted(@laptops, name, link) or @refusals.has(Refusal { laptop: name, link })
+}
+
+spec fn Simulation.gives_layout(self, shown: Layout, owners: [Text]) -> Bool {
+  is_layout_of(shown, owners, @laptops, @settings.tolerance)
 }

@@ -123,7 +123,8 @@ fn expect_counts(section: Section, tolerance: Int) {
 }
 
 fn played(steps: [(Team, Step)], tolerance: Distance) -> Simulation {
-  var simulation = Simulation(Settings { tolerance, seed: 1, prints_messages: false })
+  var simulation =
+    Simulation(Settings { tolerance, seed: 1, prints_messages: false, prints_audits: false })
   for team in Team.all {
     simulation.play(:join(team.name), _ => {})
   }
@@ -282,7 +283,8 @@ test "a `meet` line says what's still lacking, unless the two part with the same
   errands: List<(Team, Errand)>,
   seed: u8,
 ) {
-  var simulation = Simulation(Settings { tolerance: 10, seed, prints_messages: false })
+  var simulation =
+    Simulation(Settings { tolerance: 10, seed, prints_messages: false, prints_audits: false })
   for event in script_of(errands, each(0, 30, 80)).events {
     lines = simulation.printed_by(event)
     :meet(Contact { first, second, .. }) = event else continue
