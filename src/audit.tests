@@ -1,11 +1,11 @@
 import random
 import ./geometry { Offset, Pose }
 import ./journal { Content, Entry, EntryId }
-import ./samples { Move, amal, badr, carla, entries_of, journal_of, link_entry, retraction_entry }
-
-fn audit_of(entries: [Entry], tolerance: Int) -> Audit {
-  Audit.of(Layout.of(journal_of(entries), tolerance))
+import ./samples {
+  Move, amal, badr, carla, entries_of, journal_of, layout_of, link_entry, retraction_entry,
 }
+
+fn audit_of(entries: [Entry], tolerance: Int) -> Audit { Audit.of(layout_of(entries, tolerance)) }
 
 // Perfect links among up to 16 scans. These surveys have longer loops than a list of Moves gives.
 fn perfect_survey(edit rng: random.Rng) -> List<Entry> {
@@ -44,7 +44,7 @@ fn splitting_links(entries: [Entry]) -> List<Unchecked> {
   journal_of(entries)
     .standing_links()
     .filter_map(link => {
-      placed = Layout.of(journal_of(entries + [retraction_entry(carla(1), link.id)]), 0).placements
+      placed = layout_of(entries + [retraction_entry(carla(1), link.id)], 0).placements
       origins = [placed[link.from].origin, placed[link.to].origin]
       if origins[0] == origins[1] { return none }
       parts = origins.map(origin => placed.count((_, placement) => placement.origin == origin))
@@ -54,7 +54,7 @@ fn splitting_links(entries: [Entry]) -> List<Unchecked> {
 }
 
 fn model_audit(entries: [Entry], tolerance: Int) -> Audit {
-  layout = Layout.of(journal_of(entries), tolerance)
+  layout = layout_of(entries, tolerance)
   var reported = List<List<Link>>(), passing = List<List<Link>>()
   for link in layout.links {
     if layout.conflicts.any(conflict => conflict.link == link) {

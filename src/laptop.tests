@@ -1,7 +1,4 @@
-import ./geometry { Offset }
-import ./samples { amal, badr, link_entry }
-
-fn along(x: i32) -> Measurement { Measurement { from: "a", to: "b", offset: Offset { x } } }
+import ./samples { Team, along, amal, badr, link_entry, pick_link }
 
 test "a crash keeps what was recorded, and the numbering carries on" {
   var laptop = Laptop("amal")
@@ -48,8 +45,6 @@ test "it asks until it's up to date, or has had no answer five times in a row" {
   expect count_unanswered_tries(laptop) == 0
 }
 
-type Team = amal | badr | carla
-
 type Step =
   | record(x: i32)
   | retract(choice: u8)
@@ -80,9 +75,7 @@ test "whatever the network does, laptops end up with exactly what was recorded" 
         expect replaced is none
       }
       :retract(choice) => {
-        links = laptops[at].journal.standing_links()
-        if links.is_empty() { continue }
-        link = links[Int(choice) % links.size].id
+        link = pick_link(laptops[at].journal, choice) else continue
         replaced = recorded.put(laptops[at].retract(link), :retraction(link))
         expect replaced is none
       }

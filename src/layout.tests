@@ -1,7 +1,7 @@
 import random
 import ./geometry { Offset, Pose }
 import ./journal { Entry, EntryId }
-import ./samples { Move, amal, badr, entries_of, journal_of, link_entry, retraction_entry }
+import ./samples { Move, amal, badr, entries_of, layout_of, link_entry, retraction_entry }
 
 // A walk round a pillar, turning at each corner. The last side is too long by `error`.
 fn pillar(error: i32) -> List<Entry> {
@@ -15,26 +15,26 @@ fn pillar(error: i32) -> List<Entry> {
 }
 
 test "a loop is reported only if it misses by more than the tolerance" {
-  expect Layout.of(journal_of(pillar(10)), 10).conflicts.is_empty()
-  conflicts = Layout.of(journal_of(pillar(11)), 10).conflicts
+  expect layout_of(pillar(10), 10).conflicts.is_empty()
+  conflicts = layout_of(pillar(11), 10).conflicts
   expect conflicts.map(conflict => (conflict.link.id, conflict.miss.distance)) == [(badr(1), 11)]
 }
 
 test "retracting any link of a loop clears its conflict" {
   retraction = retraction_entry(amal(3), each(amal(1), amal(2), badr(1), badr(2)))
-  expect Layout.of(journal_of(pillar(50) + [retraction]), 10).conflicts.is_empty()
+  expect layout_of(pillar(50) + [retraction], 10).conflicts.is_empty()
 }
 
 test "shuffled and repeated entries give the same layout" (moves: List<Move>, seed: u8) {
   entries = entries_of(moves)
   var arrivals = entries + entries, rng = random.new(seed)
   rng.shuffle(edit arrivals)
-  expect Layout.of(journal_of(arrivals), 2) == Layout.of(journal_of(entries), 2)
+  expect layout_of(arrivals, 2) == layout_of(entries, 2)
 }
 
 test "it doesn't matter who retracted a link, or whether it ever arrived" (moves: List<Move>) {
   entries = entries_of(moves)
-  full = Layout.of(journal_of(entries), 2)
+  full = layout_of(entries, 2)
   by_another = entries.map(entry => if entry.content is :retraction(link) {
     retraction_entry(
       EntryId { author: "carla-for-{entry.id.author}", number: entry.id.number },
@@ -44,10 +44,10 @@ test "it doesn't matter who retracted a link, or whether it ever arrived" (moves
     entry
   })
 
-  expect Layout.of(journal_of(by_another), 2) == full
+  expect layout_of(by_another, 2) == full
 
   standing = entries.filter(entry => full.links.any(link => link.id == entry.id))
-  sparse = Layout.of(journal_of(standing), 2)
+  sparse = layout_of(standing, 2)
   expect sparse.conflicts == full.conflicts
   for scan, placement in full.placements {
     expect placement == (sparse.placements.get(scan) else frames.Placement { origin: scan })
@@ -57,7 +57,7 @@ test "it doesn't matter who retracted a link, or whether it ever arrived" (moves
 test "a conflict's loop returns to its start by trusted links, and visits no scan twice" (
   moves: List<Move>,
 ) {
-  layout = Layout.of(journal_of(entries_of(moves)), 0)
+  layout = layout_of(entries_of(moves), 0)
   for conflict in layout.conflicts {
     var scan = copy conflict.link.from, visited = Set<Scan>()
     for at, link in layout.loop_closed_by(conflict.link) {
@@ -123,7 +123,7 @@ test "matches a simple model" (moves: List<Move>) {
     }
   }
 
-  Layout { placements, conflicts, .. } = Layout.of(journal_of(entries), tolerance)
+  Layout { placements, conflicts, .. } = layout_of(entries, tolerance)
   expect placements.size == routes.size
   for scan, route in routes {
     expect placements[scan].origin == route.origin and placements[scan].pose == route.pose

@@ -1,6 +1,6 @@
 import ./geometry { Offset }
 import ./journal { Measurement }
-import ./samples { amal, badr, carla }
+import ./samples { ContactLength, Team, along, amal, badr, carla, pick_link }
 
 const full_contact = Contact { first: "amal", second: "badr" }
 
@@ -48,11 +48,11 @@ fn held(laptops: Laptops) -> List<Int> {
   laptops.map((_, each_one) => Int(each_one.journal.entries.size))
 }
 
-type Few = Int where 0 <= it <= 20
+type LinkCount = Int where 0 <= it <= 20
 
 test "a full contact that loses nothing leaves both with everything" (
-  a: Few,
-  b: Few,
+  a: LinkCount,
+  b: LinkCount,
   delay: Percent,
   repeat: Percent,
   seed: u8,
@@ -63,25 +63,19 @@ test "a full contact that loses nothing leaves both with everything" (
   expect laptops["amal"].journal.entries == laptops["badr"].journal.entries
 }
 
-type Team = amal | badr | carla
-type Length = Int where 0 <= it <= 12
-
 type Step =
   | record(x: i32)
   | retract(choice: u8)
-  | brush_past(peer: Team, Length, Faults, crashes: Bool)
+  | brush_past(peer: Team, ContactLength, Faults, crashes: Bool)
 
 // Brief, faulty contacts leave gaps, second-hand entries and retractions without their links.
 fn laptops_after(steps: [(Team, Step)], seed: Int) -> Laptops {
   var laptops = Map.of(Team.all, team => ("{team.name}", Laptop(team.name)))
   for at, (team, step) in steps {
     match step {
-      :record(x) =>
-        _ = laptops[team.name].record(Measurement { from: "a", to: "b", offset: Offset { x } })
-      :retract(choice) => {
-        links = laptops[team.name].journal.standing_links()
-        if links.is_empty() { continue }
-        _ = laptops[team.name].retract(links[Int(choice) % links.size].id)
+      :record(x) => _ = laptops[team.name].record(along(x))
+      :retract(choice) => if pick_link(laptops[team.name].journal, choice) is some(link) {
+        _ = laptops[team.name].retract(link)
       }
       :brush_past(peer, length, faults, crashes) => if peer != team {
         crashing: List<Text> = if crashes { [team.name] } else { [] }

@@ -1,11 +1,11 @@
 import ./geometry { Offset }
 import ./journal { Entry }
-import ./samples { amal, badr, journal_of, link_entry, retraction_entry }
+import ./samples { amal, badr, layout_of, link_entry, retraction_entry }
 import ./script { Script }
 
 fn shown(entries: [Entry]) -> Text {
   var lines = List<Text>()
-  print_layout(["amal"], Layout.of(journal_of(entries), 10), 10, line => lines.push(line))
+  print_layout(["amal"], layout_of(entries, 10), 10, line => lines.push(line))
   lines.join("\n")
 }
 

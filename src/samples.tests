@@ -1,10 +1,13 @@
-// Builds entries and journals for the other tests.
-import ./geometry { Offset }
+// Builds entries, journals and layouts for the other tests, and has the types that they all draw.
+import ./geometry { Distance, Offset }
 import ./journal { Entry, EntryId, EntryNumber, Journal, Measurement }
+import ./layout { Layout }
 
 pub fn amal(number: EntryNumber) -> EntryId { EntryId { author: "amal", number } }
 pub fn badr(number: EntryNumber) -> EntryId { EntryId { author: "badr", number } }
 pub fn carla(number: EntryNumber) -> EntryId { EntryId { author: "carla", number } }
+
+pub fn along(x: i32) -> Measurement { Measurement { from: "a", to: "b", offset: Offset { x } } }
 
 pub fn link_entry(id: EntryId, from: Str, to: Str, offset: Offset = Offset {}) -> Entry {
   Entry { id, content: :link(Measurement { from, to, offset }) }
@@ -19,6 +22,21 @@ pub fn journal_of(entries: [Entry]) -> Journal {
   for entry in entries { merged.add(entry) }
   merged
 }
+
+pub fn layout_of(entries: [Entry], tolerance: Distance) -> Layout {
+  Layout.of(journal_of(entries), tolerance)
+}
+
+// Any `choice` picks one of the remaining links, if there are any.
+pub fn pick_link(held: Journal, choice: u8) -> EntryId? {
+  links = held.standing_links()
+  if links.is_empty() { none } else { links[Int(choice) % links.size].id }
+}
+
+pub type Team = amal | badr | carla
+
+// How many messages a brief contact has time for.
+pub type ContactLength = Int where 0 <= it <= 12
 
 // Generated surveys have few scans and small offsets, so that loops and near misses are common.
 pub type Room = a | b | c | d | e | f

@@ -3,9 +3,8 @@
 import ./geometry { Offset, Pose, Radius }
 import ./journal { EntryId, Link, Measurement }
 import ./radio { Percent }
-import ./samples { Nudge, Room }
+import ./samples { Nudge, Room, Team }
 
-type Team = amal | badr | carla
 type Length = Int where 0 <= it <= 9
 
 type Step =
