@@ -1,35 +1,60 @@
-// Plays generated surveys, reads back what's printed at the end, and checks it against each
-// laptop's journal. What `near` prints is checked against what `show` does.
+// Plays generated surveys, and reads back what's printed. Reports, refused retractions and what's
+// lacking after a contact are checked against each laptop's journal, and `near` against `show`.
 import ./geometry { Offset, Pose, Radius }
-import ./journal { EntryId, Link, Measurement }
-import ./radio { Percent }
-import ./samples { Nudge, Room, Team }
+import ./journal { Link }
+import ./radio { Faults, Percent }
+import ./samples { ContactLength, Nudge, Room, Team }
 
-type Length = Int where 0 <= it <= 9
+// Only a laptop's first few entries are retracted, so that steps often concern the same ones.
+type EarlyNumber = Int where 1 <= it <= 4
 
 type Step =
   | measure(from: Room, to: Room, Offset)
   | measure_nearby(from: Room, to: Room, x: Nudge, z: Nudge)
-  | retract(author: Team, number: Length)
-  | meet(peer: Team, Length?)
+  | retract(author: Team, EarlyNumber)
+  | meet(peer: Team, ContactLength?, crashes: Bool)
 
-fn event_of(team: Team, step: Step) -> Event? {
+fn script_of(steps: [(Team, Step)], faults: Faults) -> Script {
+  var survey = Script()
+  survey.add_line("laptops amal badr carla")
+  survey.add_line("faults loss {faults.loss} delay {faults.delay} repeat {faults.repeat}")
+  for (team, step) in steps { survey.add_line(line_of(team, step)) }
+  survey
+}
+
+// The line is blank if a script couldn't have that step.
+fn line_of(team: Team, step: Step) -> Text {
   match step {
-    :measure(from, to, offset) => link_event(team, from, to, offset)
-    :measure_nearby(from, to, x, z) => link_event(team, from, to, Offset { x, z })
-    :retract(author, number) =>
-      :retract(team.name, EntryId { author: author.name, number: number % 4 + 1 })
-    :meet(peer, length) => if peer == team {
-      none
-    } else {
-      :meet(Contact { first: team.name, second: peer.name, length })
+    :measure(from, to, _) if from == to => ""
+    :measure(from, to, Offset { x, y, z, turns }) =>
+      "link {team.name} {from.name} {to.name} {x} {y} {z} {turns}"
+    :measure_nearby(from, to, x, z) => line_of(team, :measure(from, to, Offset { x, z }))
+    :retract(author, number) => "retract {team.name} {author.name}:{number}"
+    :meet(peer, _, _) if peer == team => ""
+    :meet(peer, length, crashes) => {
+      limit = if length is some(messages) { "for {messages}" } else { "" }
+      crash = if crashes { "crash {peer.name}" } else { "" }
+      "meet {team.name} {peer.name} {limit} {crash}"
     }
   }
 }
 
-fn link_event(team: Team, from: Room, to: Room, offset: Offset) -> Event? {
-  if from == to { return none }
-  :link(team.name, Measurement { from: from.name, to: to.name, offset })
+fn poor_radio(loss: Percent) -> Faults { Faults { loss, delay: 10, repeat: 10 } }
+
+fn settings_with(tolerance: Distance, seed: Int) -> Settings {
+  Settings { tolerance, seed, prints_messages: false, prints_audits: false }
+}
+
+fn Simulation.printed_by(edit self, event: Event) -> List<Text> {
+  var lines = List<Text>()
+  @play(event, line => lines.push(line))
+  lines
+}
+
+fn simulation_after(steps: [(Team, Step)], tolerance: Distance) -> Simulation {
+  var simulation = Simulation(settings_with(tolerance, seed: 1))
+  for event in script_of(steps, Faults {}).events { _ = simulation.printed_by(event) }
+  simulation
 }
 
 data Row { frame: Text, pose: Pose, source: Text }
@@ -121,24 +146,8 @@ fn expect_counts(section: Section, tolerance: Int) {
     == [section.rows.size, frames.size, section.loops.size, tolerance]
 }
 
-fn played(steps: [(Team, Step)], tolerance: Distance) -> Simulation {
-  var simulation =
-    Simulation(Settings { tolerance, seed: 1, prints_messages: false, prints_audits: false })
-  for team in Team.all {
-    simulation.play(:join(team.name), _ => {})
-  }
-
-  for (team, step) in steps {
-    if event_of(team, step) is some(event) {
-      simulation.play(event, _ => {})
-    }
-  }
-
-  simulation
-}
-
 fn expect_true_report(steps: [(Team, Step)], tolerance: Distance) {
-  var simulation = played(steps, tolerance), lines = List<Text>()
+  var simulation = simulation_after(steps, tolerance), lines = List<Text>()
   print_views(simulation.laptops, tolerance, prints_audits: false, line => lines.push(line))
   sections = read_back(lines)
   expect sections.flat_map(section => section.owners()).sorted() == ["amal", "badr", "carla"]
@@ -175,20 +184,14 @@ test "laptops with the same positions are shown apart if their loops differ" {
   expect_true_report(
     [
       (:amal, :measure_nearby(:a, :b, 0, 0)),
-      (:amal, :meet(:badr, none)),
-      (:amal, :meet(:carla, none)),
+      (:amal, :meet(:badr, none, false)),
+      (:amal, :meet(:carla, none, false)),
       (:badr, :measure_nearby(:a, :b, 2, 0)),
       (:badr, :measure_nearby(:b, :a, 3, 1)),
       (:carla, :measure(:a, :b, Offset { turns: 2 })),
     ],
     0,
   )
-}
-
-fn Simulation.printed_by(edit self, event: Event) -> List<Text> {
-  var lines = List<Text>()
-  @play(event, line => lines.push(line))
-  lines
 }
 
 // Works out the lines by hand from the printed positions, as a surveyor would.
@@ -217,7 +220,7 @@ fn Section.near_lines(self, owner: Str, center: Str, radius: Int) -> List<Text> 
 }
 
 test "`near` agrees with `show`" (steps: List<(Team, Step)>, radius: Radius) {
-  var simulation = played(steps, 0)
+  var simulation = simulation_after(steps, 0)
   for team in Team.all {
     shown = read_back(simulation.printed_by(:show(team.name)))[0]
     for room in Room.all {
@@ -229,39 +232,12 @@ test "`near` agrees with `show`" (steps: List<(Team, Step)>, radius: Radius) {
   }
 }
 
-// Steps among a few links, so that retractions and contacts often concern the same ones.
-type Errand =
-  | record
-  | withdraw(author: Team, is_first: Bool)
-  | visit(peer: Team, Length?, crashes: Bool)
-
-fn script_of(errands: [(Team, Errand)], loss: Percent) -> Script {
-  var survey = Script()
-  survey.add_line("laptops amal badr carla")
-  survey.add_line("faults loss {loss} delay 10 repeat 10")
-  for (team, errand) in errands {
-    survey.add_line(match errand {
-      :record => "link {team.name} a b 0 0 0 0"
-      :withdraw(author, is_first) =>
-        "retract {team.name} {author.name}:{if is_first { 1 } else { 2 }}"
-      :visit(peer, _, _) if peer == team => ""
-      :visit(peer, length, crashes) => {
-        limit = if length is some(messages) { "for {messages}" } else { "" }
-        crash = if crashes { "crash {peer.name}" } else { "" }
-        "meet {team.name} {peer.name} {limit} {crash}"
-      }
-    })
-  }
-
-  survey
-}
-
 test "a laptop ends with each retraction it tried, or the last lines say so, never both" (
-  errands: List<(Team, Errand)>,
+  steps: List<(Team, Step)>,
   seed: u8,
 ) {
-  survey = script_of(errands, each(0, 30))
-  settings = Settings { tolerance: 10, seed, prints_messages: false, prints_audits: true }
+  survey = script_of(steps, poor_radio(each(0, 30)))
+  settings = Settings { ..settings_with(10, seed), prints_audits: true }
   var simulation = Simulation(settings), expected = List<Text>(), lines = List<Text>()
   for event in survey.events { expected += simulation.printed_by(event) }
   expected.push("end of script")
@@ -279,12 +255,11 @@ test "a laptop ends with each retraction it tried, or the last lines say so, nev
 }
 
 test "a `meet` line says what's still lacking, unless the two part with the same entries" (
-  errands: List<(Team, Errand)>,
+  steps: List<(Team, Step)>,
   seed: u8,
 ) {
-  var simulation =
-    Simulation(Settings { tolerance: 10, seed, prints_messages: false, prints_audits: false })
-  for event in script_of(errands, each(0, 30, 80)).events {
+  var simulation = Simulation(settings_with(10, seed))
+  for event in script_of(steps, poor_radio(each(0, 30, 80))).events {
     lines = simulation.printed_by(event)
     :meet(Contact { first, second, .. }) = event else continue
     var expected = List<Text>()
