@@ -4,35 +4,51 @@ import server/scenarios { CommandResult, run_command }
 const tomb_survey: [u8] = embed "../examples/tomb.survey"
 const tomb_output: [u8] = embed "../examples/tomb.out"
 
-fn with_tool(scene: fn()) {
-  scenarios.run(main, autostart: false, files: [("tomb", tomb_survey.utf8_lossy())], scene)
-}
+with scenarios
 
-test "plays the example, from a file or standard input" with scenarios {
-  with_tool(() => {
-    expected = CommandResult { stdout: tomb_output.utf8_lossy() }
-    expect run_command("run tomb") == expected
-    expect run_command("run", input: tomb_survey) == expected
+// Runs one command on a fresh machine, which has the example survey in a file called "tomb".
+fn result_of(arguments: Str, input: [u8] = []) -> CommandResult {
+  var outcome = CommandResult {}
+  scenarios.run(main, autostart: false, files: [("tomb", tomb_survey)], () => {
+    outcome = run_command(arguments, input: input)
   })
+
+  outcome
 }
 
-test "the tolerance decides which loops are reported" with scenarios {
-  with_tool(() => {
-    expect run_command("run tomb --tolerance 4").stdout.contains("carla:4 misses by 5 mm")
-    expect not run_command("run tomb --tolerance 5").stdout.contains("carla:4 misses")
-  })
+// What a command prints. It has to succeed, with no message.
+fn output_of(arguments: Str, input: [u8] = []) -> Text {
+  outcome = result_of(arguments, input)
+  expect outcome.exit_code == 0 and outcome.stderr == ""
+  outcome.stdout
 }
 
-test "the seed changes what's lost, but not the positions after a sync" with scenarios {
-  with_tool(() => {
-    first = run_command("run tomb --messages").stdout
-    second = run_command("run tomb --messages --seed 2").stdout
-    expect first != second
-    expect first.cut_text("end of script").1 == second.cut_text("end of script").1
-  })
+// The message for a script's mistake. The run has to exit with 1, and print nothing else.
+fn refusal_of(input: [u8]) -> Text {
+  outcome = result_of("run", input)
+  expect outcome.exit_code == 1 and outcome.stdout == ""
+  outcome.stderr
 }
 
-test "a retraction overtakes its link, and laptops that differ are shown apart" with scenarios {
+test "plays the example, from a file or standard input" {
+  expected = tomb_output.utf8_lossy()
+  expect output_of("run tomb") == expected
+  expect output_of("run", tomb_survey) == expected
+}
+
+test "the tolerance decides which loops are reported" {
+  expect output_of("run tomb --tolerance 4").contains("carla:4 misses by 5 mm")
+  expect not output_of("run tomb --tolerance 5").contains("carla:4 misses")
+}
+
+test "the seed changes what's lost, but not the positions after a sync" {
+  first = output_of("run tomb --messages")
+  second = output_of("run tomb --messages --seed 2")
+  expect first != second
+  expect first.cut_text("end of script").1 == second.cut_text("end of script").1
+}
+
+test "a retraction overtakes its link, and laptops that differ are shown apart" {
   input = """
     laptops amal badr carla
     link amal a b 5 0 0 0
@@ -42,7 +58,7 @@ test "a retraction overtakes its link, and laptops that differ are shown apart" 
     meet amal badr for 3
     meet carla badr for 3
     """
-  stdout = """
+  expect output_of("run --messages", input) == """
     amal records amal:1, from a to b
     badr can't retract amal:1: it has no such link
       1. amal sends its summary: delivered
@@ -73,12 +89,9 @@ test "a retraction overtakes its link, and laptops that differ are shown apart" 
       b     5  0  0      0  a (amal:1)
 
     """
-  with_tool(() => {
-    expect run_command("run --messages", input: input) == CommandResult { stdout }
-  })
 }
 
-test "a refused retraction doesn't change which link a later one withdraws" with scenarios {
+test "a refused retraction doesn't change which link a later one withdraws" {
   (fault, ending) = each(
     ("", ""),
     ("lose 3", "== badr never retracted amal:1: it had no such link when it tried\n"),
@@ -92,22 +105,17 @@ test "a refused retraction doesn't change which link a later one withdraws" with
     link badr c d 5 0 0 0
     retract badr badr:2
     """
-  with_tool(() => {
-    expect run_command("run", input: input).stdout
-      .ends_with("\n  d     5  0  0      0  c (badr:3)\n{ending}")
-  })
+  expect output_of("run", input).ends_with("\n  d     5  0  0      0  c (badr:3)\n{ending}")
 }
 
-test "a refused retraction is passed on as a blank, and withdraws nothing" with scenarios {
+test "a refused retraction is passed on as a blank, and withdraws nothing" {
   input = "laptops amal badr\nlink amal a b 1 0 0 0\nretract badr amal:1\nmeet amal badr"
-  with_tool(() => {
-    stdout = run_command("run --messages", input: input).stdout
-    expect stdout.contains("4. badr sends blank badr:1: delivered")
-    expect stdout.contains("== amal, badr: 2 scans in 1 group")
-  })
+  stdout = output_of("run --messages", input)
+  expect stdout.contains("4. badr sends blank badr:1: delivered")
+  expect stdout.contains("== amal, badr: 2 scans in 1 group")
 }
 
-test "an invisible character in a name can't hide a loop" with scenarios {
+test "an invisible character in a name can't hide a loop" {
   (hidden, code) = each(
     ('\u{200b}', "200B"),
     ('\u{a0}', "00A0"),
@@ -116,66 +124,50 @@ test "an invisible character in a name can't hide a loop" with scenarios {
     ('\u{13430}', "13430"),
   )
   input = "laptops amal\nlink amal door hall 1000 0 0 0\nlink amal door hall{hidden} 1900 0 0 0"
-  stderr = "scans: line 3: it has an invisible character, U+{code}\n"
-  with_tool(() => {
-    expect run_command("run", input: input) == CommandResult { exit_code: 1, stderr }
-  })
+  expect refusal_of(input) == "scans: line 3: it has an invisible character, U+{code}\n"
 }
 
-test "two ways of typing an accent can't hide a loop" with scenarios {
+test "two ways of typing an accent can't hide a loop" {
   // The second pair has a shadda and a fatha, typed in either order.
   (one, other) = each(("entr\u{e9}e", "entre\u{301}e"), ("ممر\u{651}\u{64e}", "ممر\u{64e}\u{651}"))
   input = "laptops amal\nlink amal door {one} 1000 0 0 0\nlink amal door {other} 1900 0 0 0"
-  with_tool(() => {
-    expect run_command("run", input: input).stdout.contains("amal:2 misses by 900 mm")
-  })
+  expect output_of("run", input).contains("amal:2 misses by 900 mm")
 }
 
-test "a carriage return can't hide a retraction in a comment" with scenarios {
+test "a carriage return can't hide a retraction in a comment" {
   input = "laptops amal\nlink amal a b 1 0 0 0  # wrong\rretract amal amal:1\n"
-  stderr = "scans: line 2: it has a line break that isn't LF or CR LF\n"
-  with_tool(() => {
-    expect run_command("run", input: input) == CommandResult { exit_code: 1, stderr }
-  })
+  expect refusal_of(input) == "scans: line 2: it has a line break that isn't LF or CR LF\n"
 }
 
-test "whatever ends a line, the next one is played or the script is refused" with scenarios {
+test "whatever ends a line, the next one is played or the script is refused" {
   before = each("laptops amal", "faults", "# a remark", "laptops amal  # a remark")
 
   // These are all the line breaks that Unicode has.
   ending = each("\n", "\r\n", "\r", "\u{b}", "\u{c}", "\u{85}", "\u{2028}", "\u{2029}")
-  with_tool(() => {
-    outcome = run_command("run", input: "{before}{ending}sync\n")
-    if ending is "\n" | "\r\n" {
-      expect outcome.exit_code == 0 and outcome.stdout.starts_with("all laptops sync by cable\n")
-      expect outcome == run_command("run", input: "{before}\nsync\n")
-    } else {
-      expect outcome.exit_code == 1 and outcome.stdout == ""
-    }
-  })
+  outcome = result_of("run", "{before}{ending}sync\n")
+  if ending is "\n" | "\r\n" {
+    expect outcome.exit_code == 0 and outcome.stdout.starts_with("all laptops sync by cable\n")
+    expect outcome == result_of("run", "{before}\nsync\n")
+  } else {
+    expect outcome.exit_code == 1 and outcome.stdout == ""
+  }
 }
 
-test "an invented script can be played" with scenarios {
-  with_tool(() => {
-    input = run_command("invent --laptops 2 --scans 5 --noise 0 --mistakes 0").stdout
-    expect run_command("run", input: input).stdout
-      .contains("== team1, team2: 6 scans in 1 group, 0 loops")
-    expect run_command("invent --laptops 0").exit_code == 2
-  })
+test "an invented script can be played" {
+  input = output_of("invent --laptops 2 --scans 5 --noise 0 --mistakes 0")
+  expect output_of("run", input).contains("== team1, team2: 6 scans in 1 group, 0 loops")
+  expect result_of("invent --laptops 0").exit_code == 2
 }
 
-test "an empty survey, and each exit code" with scenarios {
-  with_tool(() => {
-    expect run_command("run", input: "sync").stdout == "all laptops sync by cable\nend of script\n"
-    expect run_command("run", input: "laptops a\nshow a\n\nsync a\n")
-      == CommandResult { exit_code: 1, stderr: "scans: line 4: expected `sync`\n" }
-    expect run_command("run x")
-      == CommandResult { exit_code: 2, stderr: "scans: \"x\": no such file or folder\n" }
-    expect run_command("run tomb --tolerance -1").exit_code == 2
-  })
+test "an empty survey, and each exit code" {
+  expect output_of("run", "sync") == "all laptops sync by cable\nend of script\n"
+  expect refusal_of("laptops a\nshow a\n\nsync a\n") == "scans: line 4: expected `sync`\n"
+  expect result_of("run x")
+    == CommandResult { exit_code: 2, stderr: "scans: \"x\": no such file or folder\n" }
+  expect result_of("run tomb --tolerance -1").exit_code == 2
 }
 
-test "an audit finds a wrong link that's trusted, and clears its replacement" with scenarios {
+test "an audit finds a wrong link that's trusted, and clears its replacement" {
   input = """
     laptops amal
     # amal:1 is wrong and trusted, so it heads no reported loop.
@@ -189,7 +181,7 @@ test "an audit finds a wrong link that's trusted, and clears its replacement" wi
     link amal door hall 4000 0 0 0
     audit amal
     """
-  stdout = """
+  expect output_of("run", input) == """
     amal records amal:1, from door to hall
     amal records amal:2, from door to stair
     amal records amal:3, from stair to hall
@@ -211,12 +203,9 @@ test "an audit finds a wrong link that's trusted, and clears its replacement" wi
       well      0  -3000  0      0  door (amal:4)
 
     """
-  with_tool(() => {
-    expect run_command("run", input: input) == CommandResult { stdout }
-  })
 }
 
-test "a loop with two wrong links is in just one task" with scenarios {
+test "a loop with two wrong links is in just one task" {
   input = """
     laptops t
     # t:1 and t:5 are wrong, and the loop that t:6 closes has both.
@@ -230,7 +219,7 @@ test "a loop with two wrong links is in just one task" with scenarios {
     link t a d 0 0 1002 0
     audit t
     """
-  stdout = """
+  expect output_of("run", input) == """
     t records t:1, from a to b
     t records t:2, from a to b
     t records t:3, from b to a
@@ -263,12 +252,9 @@ test "a loop with two wrong links is in just one task" with scenarios {
       d (t:7) c (t:5) a (t:4) d
 
     """
-  with_tool(() => {
-    expect run_command("run", input: input) == CommandResult { stdout }
-  })
 }
 
-test "unchecked links come in order of what they hold, and then of id" with scenarios {
+test "unchecked links come in order of what they hold, and then of id" {
   input = """
     laptops t2 t10
     link t2 annex hall 1000 0 0 0
@@ -281,7 +267,7 @@ test "unchecked links come in order of what they hold, and then of id" with scen
     sync
     audit t10
     """
-  stdout = """
+  expect output_of("run", input) == """
     t2 records t2:1, from annex to hall
     t2 records t2:2, from hall to well
     t2 records t2:3, from stair to well
@@ -311,20 +297,14 @@ test "unchecked links come in order of what they hold, and then of id" with scen
       shaft  0  0  2000      0  pit (t10:1)
 
     """
-  with_tool(() => {
-    expect run_command("run", input: input) == CommandResult { stdout }
-  })
 }
 
-test "an audit of an unknown laptop is refused" with scenarios {
+test "an audit of an unknown laptop is refused" {
   input = "laptops amal\nlink amal door hall 4000 0 0 0\naudit badr\n"
-  stderr = "scans: line 3: `badr` isn't on an earlier `laptops` line\n"
-  with_tool(() => {
-    expect run_command("run", input: input) == CommandResult { exit_code: 1, stderr }
-  })
+  expect refusal_of(input) == "scans: line 3: `badr` isn't on an earlier `laptops` line\n"
 }
 
-test "--audit names the laptops that are shown together" with scenarios {
+test "--audit names the laptops that are shown together" {
   input = """
     laptops amal badr
     link amal door hall 4000 0 -500 1
@@ -333,7 +313,7 @@ test "--audit names the laptops that are shown together" with scenarios {
     link badr well crypt 0 0 -3000 0
     meet amal badr
     """
-  stdout = """
+  expect output_of("run --audit", input) == """
     amal records amal:1, from door to hall
     amal records amal:2, from hall to well
     badr records badr:1, from door to well
@@ -357,12 +337,9 @@ test "--audit names the laptops that are shown together" with scenarios {
     unchecked badr:2, from well to crypt, holds 1 scan
 
     """
-  with_tool(() => {
-    expect run_command("run --audit", input: input) == CommandResult { stdout }
-  })
 }
 
-test "--audit follows each block of the final report, and not `show`" with scenarios {
+test "--audit follows each block of the final report, and not `show`" {
   input = """
     laptops amal badr carla
     link amal door hall 4000 0 0 0
@@ -373,7 +350,7 @@ test "--audit follows each block of the final report, and not `show`" with scena
     retract amal badr:1
     show amal
     """
-  stdout = """
+  expect output_of("run --tolerance 5 --audit", input) == """
     amal records amal:1, from door to hall
     badr records badr:1, from door to hall
     amal meets badr: 8 sent, 0 lost, amal gains 1, badr gains 1
@@ -407,12 +384,9 @@ test "--audit follows each block of the final report, and not `show`" with scena
     == audit of carla: 0 links, 0 cleared, 0 in doubt, 0 unchecked
 
     """
-  with_tool(() => {
-    expect run_command("run --tolerance 5 --audit", input: input) == CommandResult { stdout }
-  })
 }
 
-test "tasks are chosen over all groups" with scenarios {
+test "tasks are chosen over all groups" {
   input = """
     laptops t
     # Three groups. Tasks that tie go by their first link in doubt, not by their closing link.
@@ -424,7 +398,7 @@ test "tasks are chosen over all groups" with scenarios {
     link t x y 1000 0 0 0
     link t x y 1001 0 0 0
     """
-  stdout = """
+  expect output_of("run --audit", input) == """
     t records t:1, from p to q
     t records t:2, from a to b
     t records t:3, from a to b
@@ -465,26 +439,21 @@ test "tasks are chosen over all groups" with scenarios {
       t:3, from a to b
 
     """
-  with_tool(() => {
-    expect run_command("run --audit", input: input) == CommandResult { stdout }
-  })
 }
 
-test "audits change nothing else that's printed" with scenarios {
+test "audits change nothing else that's printed" {
   input = tomb_survey.utf8_lossy().replace("\n", "\naudit amal\naudit carla\n")
-  with_tool(() => {
-    audited = run_command("run --messages --audit", input: input).stdout
-    rest = audited.lines().filter(line => {
-      line.words().list() is not ["==", "audit", ..]
-        | ["measure" | "unchecked", ..]
-        | [_, "from", _, "to", _]
-    })
-
-    expect rest == run_command("run tomb --messages").stdout.lines()
+  audited = output_of("run --messages --audit", input)
+  rest = audited.lines().filter(line => {
+    line.words().list() is not ["==", "audit", ..]
+      | ["measure" | "unchecked", ..]
+      | [_, "from", _, "to", _]
   })
+
+  expect rest == output_of("run tomb --messages").lines()
 }
 
-test "`near` gives each neighbor's offset along the scan's own axes" with scenarios {
+test "`near` gives each neighbor's offset along the scan's own axes" {
   input = """
     laptops amal
     link amal door hall 4000 0 -500 1
@@ -493,7 +462,7 @@ test "`near` gives each neighbor's offset along the scan's own axes" with scenar
     near amal door 5000
     near amal well 999
     """
-  stdout = """
+  expect output_of("run", input) == """
     amal records amal:1, from door to hall
     amal records amal:2, from hall to well
     == near hall, for amal: 2 scans within 5000 mm
@@ -512,12 +481,9 @@ test "`near` gives each neighbor's offset along the scan's own axes" with scenar
       well  4000  1000  -500      1  hall (amal:2)
 
     """
-  with_tool(() => {
-    expect run_command("run", input: input) == CommandResult { stdout }
-  })
 }
 
-test "`near` lists a scan at exactly the limit, and none that's a fraction further" with scenarios {
+test "`near` lists a scan at exactly the limit, and none that's a fraction further" {
   input = """
     laptops t
     # b is exactly 1300 mm from m, and a is a little further.
@@ -528,7 +494,7 @@ test "`near` lists a scan at exactly the limit, and none that's a fraction furth
     near t m 1301
     near t a 1301
     """
-  stdout = """
+  expect output_of("run", input) == """
     t records t:1, from m to b
     t records t:2, from m to a
     == near m, for t: 0 scans within 1299 mm
@@ -548,12 +514,9 @@ test "`near` lists a scan at exactly the limit, and none that's a fraction furth
       m        1  -1300     0      1  a (t:2)
 
     """
-  with_tool(() => {
-    expect run_command("run", input: input) == CommandResult { stdout }
-  })
 }
 
-test "neighbors with the same printed distance go by name" with scenarios {
+test "neighbors with the same printed distance go by name" {
   input = """
     laptops t
     # s2 is a little nearer than s10 and Z, but all three print as 1001 mm.
@@ -564,7 +527,7 @@ test "neighbors with the same printed distance go by name" with scenarios {
     near t m 2000
     near t m 0
     """
-  stdout = """
+  expect output_of("run", input) == """
     t records t:1, from m to s2
     t records t:2, from m to s10
     t records t:3, from Z to m
@@ -587,12 +550,9 @@ test "neighbors with the same printed distance go by name" with scenarios {
       twin      0      0  1001      1  m (t:4)
 
     """
-  with_tool(() => {
-    expect run_command("run", input: input) == CommandResult { stdout }
-  })
 }
 
-test "`near` goes by that laptop's positions at that moment" with scenarios {
+test "`near` goes by that laptop's positions at that moment" {
   input = """
     laptops amal badr
     # It goes by the positions, not by the unused link amal:2, until badr:1 is retracted.
@@ -607,7 +567,7 @@ test "`near` goes by that laptop's positions at that moment" with scenarios {
     link amal door well 4002 1001 -500 1
     sync
     """
-  stdout = """
+  expect output_of("run --audit", input) == """
     amal records amal:1, from door to hall
     amal records amal:2, from hall to well
     badr records badr:1, from door to well
@@ -631,12 +591,9 @@ test "`near` goes by that laptop's positions at that moment" with scenarios {
     == audit of amal, badr: 3 links, 3 cleared, 0 in doubt, 0 unchecked
 
     """
-  with_tool(() => {
-    expect run_command("run --audit", input: input) == CommandResult { stdout }
-  })
 }
 
-test "a laptop can't look near a scan until it has heard of it" with scenarios {
+test "a laptop can't look near a scan until it has heard of it" {
   input = """
     laptops amal badr
     link amal door well 4000 0 0 1
@@ -646,7 +603,7 @@ test "a laptop can't look near a scan until it has heard of it" with scenarios {
     meet amal badr
     near amal crypt 10000
     """
-  stdout = """
+  expect output_of("run", input) == """
     amal records amal:1, from door to well
     badr records badr:1, from well to crypt
     amal can't look near crypt: it has no such scan
@@ -665,12 +622,9 @@ test "a laptop can't look near a scan until it has heard of it" with scenarios {
       well   500      0  3000      2  crypt (badr:1)
 
     """
-  with_tool(() => {
-    expect run_command("run", input: input) == CommandResult { stdout }
-  })
 }
 
-test "`near` is exact at the largest limit" with scenarios {
+test "`near` is exact at the largest limit" {
   input = """
     laptops t
     link t a b 2147483647 0 0 0
@@ -679,7 +633,7 @@ test "`near` is exact at the largest limit" with scenarios {
     near t a 2147483647
     near t d 2147483647
     """
-  stdout = """
+  expect output_of("run", input) == """
     t records t:1, from a to b
     t records t:2, from b to c
     t records t:3, from c to d
@@ -696,34 +650,27 @@ test "`near` is exact at the largest limit" with scenarios {
       d     6442450941  4294967294  4294967294      1  c (t:3)
 
     """
-  with_tool(() => {
-    expect run_command("run", input: input) == CommandResult { stdout }
-  })
 }
 
-test "a negative limit for `near` is refused" with scenarios {
+test "a negative limit for `near` is refused" {
   input = "laptops amal\nlink amal door hall 4000 0 0 0\nnear amal hall -1\n"
-  stderr = "scans: line 3: `-1` isn't a whole number of millimeters from 0 to 2147483647\n"
-  with_tool(() => {
-    expect run_command("run", input: input) == CommandResult { exit_code: 1, stderr }
-  })
+  expect refusal_of(input)
+    == "scans: line 3: `-1` isn't a whole number of millimeters from 0 to 2147483647\n"
 }
 
-test "`near` changes nothing else that's printed" with scenarios {
+test "`near` changes nothing else that's printed" {
   input = tomb_survey.utf8_lossy().replace("\n", "\nnear amal burial 9000\nnear badr burial 9000\n")
-  with_tool(() => {
-    stdout = run_command("run --messages --audit", input: input).stdout
-    rest = stdout.lines().filter(line => {
-      line.words().list() is not ["==", "near", ..]
-        | [_, "can't", "look", ..]
-        | [_, _, "mm", "away,", ..]
-    })
-
-    expect rest == run_command("run tomb --messages --audit").stdout.lines()
+  stdout = output_of("run --messages --audit", input)
+  rest = stdout.lines().filter(line => {
+    line.words().list() is not ["==", "near", ..]
+      | [_, "can't", "look", ..]
+      | [_, _, "mm", "away,", ..]
   })
+
+  expect rest == output_of("run tomb --messages --audit").lines()
 }
 
-test "recording a measurement that confirms a link moves the audit on" with scenarios {
+test "recording a measurement that confirms a link moves the audit on" {
   input = """
     laptops a b
     link a door hall 1000 0 0 0
@@ -741,7 +688,7 @@ test "recording a measurement that confirms a link moves the audit on" with scen
     audit a
     sync
     """
-  stdout = """
+  expect output_of("run", input) == """
     a records a:1, from door to hall
     a records a:2, from door to hall
     a records a:3, from hall to well
@@ -772,12 +719,9 @@ test "recording a measurement that confirms a link moves the audit on" with scen
       well  2003  0  0      0  door (a:10)
 
     """
-  with_tool(() => {
-    expect run_command("run", input: input) == CommandResult { stdout }
-  })
 }
 
-test "an Arabic name is marked off from its row's numbers, and can be copied" with scenarios {
+test "an Arabic name is marked off from its row's numbers, and can be copied" {
   input = """
     laptops a b
     link a door قاعة 4000 250 -500 1
@@ -786,7 +730,7 @@ test "an Arabic name is marked off from its row's numbers, and can be copied" wi
     near a \u{200e}قاعة 1000
     sync
     """
-  stdout = """
+  expect output_of("run", input) == """
     a records a:1, from door to قاعة
     a records a:2, from قاعة to بئر2
     a records a:3, from بئر2 to antechamber
@@ -803,12 +747,9 @@ test "an Arabic name is marked off from its row's numbers, and can be copied" wi
       \u{200e}قاعة\u{200e}         -1000     0  3000      0  بئر2 (a:2)
 
     """
-  with_tool(() => {
-    expect run_command("run", input: input) == CommandResult { stdout }
-  })
 }
 
-test "the last lines list each refused retraction once, in order" with scenarios {
+test "the last lines list each refused retraction once, in order" {
   input = """
     laptops a b
     link a x y 1000 0 0 0
@@ -821,7 +762,7 @@ test "the last lines list each refused retraction once, in order" with scenarios
     retract a a:2
     sync
     """
-  stdout = """
+  expect output_of("run --audit", input) == """
     a records a:1, from x to y
     a records a:2, from y to z
     b can't retract a:9: it has no such link
@@ -847,12 +788,9 @@ test "the last lines list each refused retraction once, in order" with scenarios
     == a never retracted b:1: it had no such link when it tried
 
     """
-  with_tool(() => {
-    expect run_command("run --audit", input: input) == CommandResult { stdout }
-  })
 }
 
-test "a refused retraction is only made good by one that its own laptop has saved" with scenarios {
+test "a refused retraction is only made good by one that its own laptop has saved" {
   input = """
     laptops a b
     link a x y 1000 0 0 0
@@ -863,7 +801,7 @@ test "a refused retraction is only made good by one that its own laptop has save
     retract b a:1
     retract a a:2
     """
-  stdout = """
+  expect output_of("run", input) == """
     a records a:1, from x to y
     a records a:2, from y to z
     b can't retract a:1: it has no such link
@@ -891,12 +829,9 @@ test "a refused retraction is only made good by one that its own laptop has save
     == b never retracted a:2: it had no such link when it tried
 
     """
-  with_tool(() => {
-    expect run_command("run", input: input) == CommandResult { stdout }
-  })
 }
 
-test "a contact that's cut short says what each laptop still lacks" with scenarios {
+test "a contact that's cut short says what each laptop still lacks" {
   input = """
     laptops a b
     link a x y 1000 0 0 0
@@ -908,7 +843,7 @@ test "a contact that's cut short says what each laptop still lacks" with scenari
     meet a b for 3
     meet a b
     """
-  stdout = """
+  expect output_of("run", input) == """
     a records a:1, from x to y
     a records a:2, from y to z
     a records a:3, from z to w
@@ -928,29 +863,22 @@ test "a contact that's cut short says what each laptop still lacks" with scenari
       z     1500    0  -200      0  y (a:2)
 
     """
-  with_tool(() => {
-    expect run_command("run", input: input) == CommandResult { stdout }
-  })
 }
 
-test "a laptop that gives up on a poor radio is said to lack the rest" with scenarios {
+test "a laptop that gives up on a poor radio is said to lack the rest" {
   input = "laptops a b\n{"link a x y 1000 0 0 0\n".repeat(20)}faults loss 25\nmeet a b"
-  with_tool(() => {
-    expect run_command("run --seed 953", input: input).stdout.lines()[20]
-      == "a meets b: 44 sent, 16 lost, a gains 0, b gains 19, b still lacks 1"
-  })
+  expect output_of("run --seed 953", input).lines()[20]
+    == "a meets b: 44 sent, 16 lost, a gains 0, b gains 19, b still lacks 1"
 }
 
-test "what a laptop lacks includes retractions and blanks, and has no commas" with scenarios {
+test "what a laptop lacks includes retractions and blanks, and has no commas" {
   links = "link a x y 1000 0 0 0\n".repeat(998)
   input = "laptops a b\n{links}retract a a:1\nretract a b:1\nmeet a b for 0"
-  with_tool(() => {
-    expect run_command("run", input: input).stdout.lines()[1000]
-      == "a meets b: 0 sent, 0 lost, a gains 0, b gains 0, b still lacks 1000"
-  })
+  expect output_of("run", input).lines()[1000]
+    == "a meets b: 0 sent, 0 lost, a gains 0, b gains 0, b still lacks 1000"
 }
 
-test "a peer that misses a retraction uses its link until the next contact" with scenarios {
+test "a peer that misses a retraction uses its link until the next contact" {
   input = """
     laptops a b
     link a x y 1000 0 0 0
@@ -960,7 +888,7 @@ test "a peer that misses a retraction uses its link until the next contact" with
     show b
     meet b a
     """
-  stdout = """
+  expect output_of("run --messages", input) == """
     a records a:1, from x to y
     a retracts a:1
     b can't retract a:1: it has no such link
@@ -992,12 +920,9 @@ test "a peer that misses a retraction uses its link until the next contact" with
       y     0  0  0      0  -
 
     """
-  with_tool(() => {
-    expect run_command("run --messages", input: input) == CommandResult { stdout }
-  })
 }
 
-test "`faults` lasts until the next one, and doesn't affect a sync" with scenarios {
+test "`faults` lasts until the next one, and doesn't affect a sync" {
   input = """
     laptops a b c
     link a x y 1000 0 0 1
@@ -1009,7 +934,7 @@ test "`faults` lasts until the next one, and doesn't affect a sync" with scenari
     faults loss 100
     sync
     """
-  stdout = """
+  expect output_of("run", input) == """
     a records a:1, from x to y
     c records c:1, from y to z
     a meets c: 10 sent, 10 lost, a gains 0, c gains 0, a still lacks 1, c still lacks 1
@@ -1024,13 +949,9 @@ test "`faults` lasts until the next one, and doesn't affect a sync" with scenari
       z     1000  500  0      1  y (c:1)
 
     """
-  with_tool(() => {
-    expect run_command("run", input: input) == CommandResult { stdout }
-  })
 }
 
-test "`near` leaves out other groups, including one that a retraction has split off"
-    with scenarios {
+test "`near` leaves out other groups, including one that a retraction has split off" {
   input = """
     laptops a
     link a door hall 1000 0 0 0
@@ -1041,7 +962,7 @@ test "`near` leaves out other groups, including one that a retraction has split 
     near a door 5000
     near a well 5000
     """
-  stdout = """
+  expect output_of("run", input) == """
     a records a:1, from door to hall
     a records a:2, from hall to well
     a records a:3, from crypt to niche
@@ -1067,12 +988,9 @@ test "`near` leaves out other groups, including one that a retraction has split 
       well  0  0  0      0  -
 
     """
-  with_tool(() => {
-    expect run_command("run", input: input) == CommandResult { stdout }
-  })
 }
 
-test "a file can have CR LF, comments, signs, leading zeros and accents" with scenarios {
+test "a file can have CR LF, comments, signs, leading zeros and accents" {
   lines = [
     "laptops a  # the only team",
     "",
@@ -1094,13 +1012,13 @@ test "a file can have CR LF, comments, signs, leading zeros and accents" with sc
       door (a:3) entrée (a:1) door
 
     """
-  with_tool(() => {
-    scenarios.write_file("day1.survey", "{lines.join("\r\n")}\r\n")
+  file = "{lines.join("\r\n")}\r\n"
+  scenarios.run(main, autostart: false, files: [("day1.survey", file)], () => {
     expect run_command("run day1.survey") == CommandResult { stdout }
   })
 }
 
-test "a name that two teams both use joins their groups, with no loop" with scenarios {
+test "a name that two teams both use joins their groups, with no loop" {
   input = """
     laptops a b
     link a door s1 1000 0 0 0
@@ -1108,7 +1026,7 @@ test "a name that two teams both use joins their groups, with no loop" with scen
     link b S1 well 0 0 -3000 0
     sync
     """
-  stdout = """
+  expect output_of("run", input) == """
     a records a:1, from door to s1
     b records b:1, from crypt to s1
     b records b:2, from S1 to well
@@ -1126,19 +1044,15 @@ test "a name that two teams both use joins their groups, with no loop" with scen
       s1         0  2000  0      0  crypt (b:1)
 
     """
-  with_tool(() => {
-    expect run_command("run", input: input) == CommandResult { stdout }
-  })
 }
 
-test "a name with no right-to-left character gets no marks, even if it has no letters"
-    with scenarios {
+test "a name with no right-to-left character gets no marks, even if it has no letters" {
   input = """
     laptops a
     link a 1 قاعة 4000 250 -500 1
     link a قاعة 12 7 8 9 0
     """
-  stdout = """
+  expect output_of("run", input) == """
     a records a:1, from 1 to قاعة
     a records a:2, from قاعة to 12
     end of script
@@ -1150,22 +1064,14 @@ test "a name with no right-to-left character gets no marks, even if it has no le
       \u{200e}قاعة\u{200e}  4000  250  -500      1  1 (a:1)
 
     """
-  with_tool(() => {
-    expect run_command("run", input: input) == CommandResult { stdout }
-  })
 }
 
-test "a mistake on a later line means that nothing is printed" with scenarios {
+test "a mistake on a later line means that nothing is printed" {
   input = "laptops a\nlink a door hall 1000 0 0 0\nshow a\nlink a hall well 1000 0 0 90\n"
-  stderr = "scans: line 4: `90` isn't a number of quarter turns from -3 to 3\n"
-  with_tool(() => {
-    expect run_command("run", input: input) == CommandResult { exit_code: 1, stderr }
-  })
+  expect refusal_of(input) == "scans: line 4: `90` isn't a number of quarter turns from -3 to 3\n"
 }
 
-test "a script that's missing is named" with scenarios {
+test "a script that's missing is named" {
   stderr = "scans: \"missing.survey\": no such file or folder\n"
-  with_tool(() => {
-    expect run_command("run missing.survey") == CommandResult { exit_code: 2, stderr }
-  })
+  expect result_of("run missing.survey") == CommandResult { exit_code: 2, stderr }
 }
