@@ -1,6 +1,11 @@
 // What the loops say about each of a layout's links: which are cleared, which are in doubt, and
 // which nothing checks.
-part proofs/audit, proofs/branches, proofs/odd_link, proofs/same_audit
+part proofs/branches
+part proofs/counting
+part proofs/odd_link
+part proofs/same_audit
+part proofs/splitting
+part proofs/tasks
 
 import ./frames { differ_only_in_lone_scans, share_frame }
 import ./geometry { Distance, Drift, Pose, fits_exactly }
@@ -64,6 +69,34 @@ pub spec fn cover_reported_loops(tasks: [Task], layout: Layout) -> Bool {
     }
 }
 
+// The tasks are what `choose_tasks` makes of all the links in doubt, taken in order of id.
+spec fn are_chosen_from_all_suspects(tasks: [Task], layout: Layout) -> Bool {
+  any suspects: List<Suspect> {
+    are_all_suspects(suspects, layout)
+      and choose_tasks(suspects) returns _
+      and tasks == choose_tasks(suspects)
+  }
+}
+
+spec fn are_all_suspects(suspects: [Suspect], layout: Layout) -> Bool {
+  are_suspects_among(suspects, layout.links, layout)
+    and suspects.strictly_sorted((a, b) => a.link.id < b.link.id)
+}
+
+// The suspects are just those of the links that are in doubt, each with its reported loops.
+spec fn are_suspects_among(suspects: [Suspect], links: [Link], layout: Layout) -> Bool {
+  (every suspect in suspects {
+    links.has(suspect.link)
+      and is_in_doubt(layout, suspect.link)
+      and are_loops_of(suspect.loops, suspect.link, layout, layout.conflicts.size)
+  })
+    and every link in links {
+      if is_in_doubt(layout, link) {
+        any suspect in suspects { suspect.link == link }
+      }
+    }
+}
+
 // A trusted link divides its group into the scans that rely on it and the rest.
 pub spec fn smaller_side(layout: Layout, link: Link) -> Int {
   opaque
@@ -100,10 +133,13 @@ pub fn Audit.of(layout: Layout) -> Audit {
 
   claim are_ranked(result.unchecked, layout)
   claim cover_reported_loops(result.tasks, layout)
-    and are_chosen_from_all_suspects(result.tasks, layout)
   claim every link in layout.links {
     if could_explain_all(layout, link) { result.tasks.size <= 1 }
   }
+
+  // Several lists of tasks could cover the loops. This says which one it is, so that laptops with
+  // the same links can be proved to get the same audit (`same_links_give_same_audit`).
+  claim are_chosen_from_all_suspects(result.tasks, layout)
 
   on_passing_loop = cleared_links(layout)
   reported = reported_loops_by_link(layout)

@@ -1,6 +1,6 @@
 // What a laptop makes of its journal: where each scan is, and which loops disagree. It's worked out
 // afresh from the whole journal, so it keeps no trace of how the entries arrived.
-part proofs/layout
+part proofs/chains, proofs/same_layout
 
 import ./frames {
   Placements, differ_only_in_lone_scans, follows_links, has_chain, has_no_shortcuts,
@@ -289,70 +289,5 @@ pub proof fn same_links_give_same_positions(a: Journal, b: Journal, tolerance: D
   if Layout.of(a, tolerance) returns first and Layout.of(b, tolerance) returns second {
     prove differ_only_in_lone_scans(first.placements, second.placements)
     same_conflicts(first.placements, second.placements, first.links, tolerance)
-  }
-}
-
-proof fn same_conflicts(a: Placements, b: Placements, links: [Link], tolerance: Distance) {
-  require differ_only_in_lone_scans(a, b) and links.strictly_sorted((x, y) => x.id < y.id)
-  require every link in links {
-    share_frame(a, link.from, link.to) and share_frame(b, link.from, link.to)
-  }
-
-  claim if find_conflicts(a, links, tolerance) returns first
-      and find_conflicts(b, links, tolerance) returns second {
-    first == second
-  }
-
-  if find_conflicts(a, links, tolerance) returns first
-      and find_conflicts(b, links, tolerance) returns second {
-    prove every x in first {
-      every y in second {
-        if x.link == y.link { x == y }
-      }
-    }
-
-    same_members_sorted(first, second, (x, y) => x.link.id < y.link.id)
-  }
-}
-
-proof fn trusted_links_lead_to_origin(placed: Placements, links: [Link], scan: Scan) {
-  require follows_links(placed, links) and placed.has(scan)
-  claim has_chain(links, placed[scan].origin, scan, placed[scan].depth)
-  decreases placed[scan].depth
-
-  if placed[scan].via is some(link) {
-    trusted_links_lead_to_origin(placed, links, link.other_end(scan))
-  }
-}
-
-proof fn no_chain_is_shorter(placed: Placements, links: [Link], scan: Scan, length: Int) {
-  require follows_links(placed, links) and has_no_shortcuts(placed, links)
-  require every link in links { share_frame(placed, link.from, link.to) }
-  require origins_come_first(placed)
-  require placed.has(scan) and 0 <= length < placed[scan].depth
-  claim not has_chain(links, placed[scan].origin, scan, length)
-  decreases length
-
-  if length > 0 {
-    prove every link in links {
-      if link.touches(scan) {
-        not has_chain(links, placed[scan].origin, link.other_end(scan), length - 1)
-      }
-    } by {
-      no_chain_is_shorter(placed, links, link.other_end(scan), length - 1)
-    }
-  }
-}
-
-proof fn paths_meet(outward: [Link], homeward: [Link], start: Scan, meeting: Scan) {
-  claim if leads(outward, start, meeting) and leads(homeward, start, meeting) {
-    leads(outward + homeward.reversed(), start, start)
-  }
-
-  decreases homeward.size
-
-  if homeward.last() is some(last) {
-    rest = homeward[..homeward.size - 1]
-    paths_meet(outward + [last], rest, start, last.other_end(meeting))
   }
 }

@@ -42,16 +42,6 @@ spec fn count_by_way(layout: Layout, top: Scan, next: Scan) -> Int {
   layout.placements.keys().count(scan => way_down(layout, top, scan) == next)
 }
 
-proof fn counts_add_up(
-  scans: [Scan],
-  whole: fn(Scan) -> Bool,
-  one: fn(Scan) -> Bool,
-  other: fn(Scan) -> Bool,
-) {
-  require every scan in scans { Int(whole(scan)) == Int(one(scan)) + Int(other(scan)) }
-  claim scans.count(whole) == scans.count(one) + scans.count(other)
-}
-
 proof fn whole_branch_is_counted(layout: Layout, top: Scan, done: [Scan]) {
   require done.has(top) and every scan, placement in layout.placements {
     placement.depth <= depth_of(layout, top) or done.has(scan)
@@ -182,89 +172,4 @@ proof fn sides_are_branches(layout: Layout, link: Link) {
     scan => layout.relies_on(scan, link),
     scan => share_frame(layout.placements, scan, link.from) and not layout.relies_on(scan, link),
   )
-}
-
-proof fn filter_keeps_scans_distinct(scans: [Scan], keep: fn(Scan) -> Bool) {
-  require scans.all_distinct(scan => scan)
-  claim scans.filter(keep).all_distinct(scan => scan)
-  claim every scan: Scan {
-    scans.filter(keep).has(scan) == (scans.has(scan) and keep(scan))
-  }
-}
-
-proof fn same_scans_same_count(
-  a: Layout,
-  b: Layout,
-  in_a: fn(Scan) -> Bool,
-  in_b: fn(Scan) -> Bool,
-) {
-  require every scan: Scan {
-    (a.placements.has(scan) and in_a(scan)) == (b.placements.has(scan) and in_b(scan))
-  }
-
-  claim a.placements.keys().count(in_a) == b.placements.keys().count(in_b)
-
-  (of_a, of_b) = (a.placements.keys().filter(in_a), b.placements.keys().filter(in_b))
-  filter_keeps_scans_distinct(a.placements.keys(), in_a)
-  filter_keeps_scans_distinct(b.placements.keys(), in_b)
-  prove every scan: Scan { of_a.has(scan) == of_b.has(scan) }
-  pigeonhole(of_a, scan => scan, of_b)
-  pigeonhole(of_b, scan => scan, of_a)
-}
-
-proof fn sides_become_frames(layout: Layout, link: Link, retracted: Layout) {
-  require layout.links.has(link)
-    and lacks_only(retracted, layout, link)
-    and is_on_no_loop(layout, link)
-  claim smaller_side(layout, link)
-    == min(frame_size(retracted, link.from), frame_size(retracted, link.to))
-
-  trusted_links_close_no_loop(layout, link, link)
-  (near, far) = if layout.relies_on(link.to, link) {
-    (link.from, link.to)
-  } else {
-    (link.to, link.from)
-  }
-
-  prove every scan, _ in layout.placements {
-    share_frame(retracted.placements, scan, far) == layout.relies_on(scan, link)
-      and share_frame(retracted.placements, scan, near)
-        == (share_frame(layout.placements, scan, link.from) and not layout.relies_on(scan, link))
-  } by {
-    only_one_side_shares_a_frame(layout, link, retracted, scan, near)
-    only_one_side_shares_a_frame(layout, link, retracted, scan, far)  // Likewise for the far side.
-    only_trusted_links_are_relied_on(layout, scan, link)
-  }
-
-  same_scans_same_count(
-    layout,
-    retracted,
-    scan => layout.relies_on(scan, link),
-    scan => share_frame(retracted.placements, scan, far),
-  )
-  same_scans_same_count(
-    layout,
-    retracted,
-    scan => share_frame(layout.placements, scan, link.from) and not layout.relies_on(scan, link),
-    scan => share_frame(retracted.placements, scan, near),
-  )
-}
-
-proof fn only_one_side_shares_a_frame(
-  layout: Layout,
-  link: Link,
-  retracted: Layout,
-  a: Scan,
-  b: Scan,
-) {
-  require lacks_only(retracted, layout, link) and is_on_no_loop(layout, link)
-  require layout.placements.has(a) and layout.placements.has(b)
-  claim share_frame(retracted.placements, a, b)
-    == (share_frame(layout.placements, a, b)
-      and layout.relies_on(a, link) == layout.relies_on(b, link))
-
-  new_origin_is_on_same_side(layout, link, retracted, a)
-  new_origin_is_on_same_side(layout, link, retracted, b)
-  each_side_stays_joined(layout, link, retracted, a)
-  each_side_stays_joined(layout, link, retracted, b)
 }

@@ -8,19 +8,6 @@ spec fn are_alike(a: Layout, b: Layout) -> Bool {
     and differ_only_in_lone_scans(a.placements, b.placements)
 }
 
-spec fn are_all_suspects(suspects: [Suspect], layout: Layout) -> Bool {
-  are_suspects_among(suspects, layout.links, layout)
-    and suspects.strictly_sorted((a, b) => a.link.id < b.link.id)
-}
-
-spec fn are_chosen_from_all_suspects(tasks: [Task], layout: Layout) -> Bool {
-  any suspects: List<Suspect> {
-    are_all_suspects(suspects, layout)
-      and choose_tasks(suspects) returns _
-      and tasks == choose_tasks(suspects)
-  }
-}
-
 proof fn lone_scans_are_ignored(a: Layout, b: Layout) {
   require are_alike(a, b)
   claim if Audit.of(a) returns one and Audit.of(b) returns other { one == other }

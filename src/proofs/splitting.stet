@@ -108,55 +108,59 @@ proof fn each_side_stays_joined(layout: Layout, link: Link, retracted: Layout, s
   }
 }
 
-spec fn are_suspects_among(suspects: [Suspect], links: [Link], layout: Layout) -> Bool {
-  (every suspect in suspects {
-    links.has(suspect.link)
-      and is_in_doubt(layout, suspect.link)
-      and are_loops_of(suspect.loops, suspect.link, layout, layout.conflicts.size)
-  })
-    and every link in links {
-      if is_in_doubt(layout, link) {
-        any suspect in suspects { suspect.link == link }
-      }
-    }
-}
+proof fn sides_become_frames(layout: Layout, link: Link, retracted: Layout) {
+  require layout.links.has(link)
+    and lacks_only(retracted, layout, link)
+    and is_on_no_loop(layout, link)
+  claim smaller_side(layout, link)
+    == min(frame_size(retracted, link.from), frame_size(retracted, link.to))
 
-// An unused link is on no loop but its own, so every reported loop has a suspect.
-proof fn closing_link_is_in_doubt(layout: Layout, at: Size) {
-  require at < layout.conflicts.size
-  claim is_in_doubt(layout, layout.conflicts[at].link)
+  trusted_links_close_no_loop(layout, link, link)
+  (near, far) = if layout.relies_on(link.to, link) {
+    (link.from, link.to)
+  } else {
+    (link.to, link.from)
+  }
 
-  link = layout.conflicts[at].link
-  prove every scan: Scan { not layout.relies_on(scan, link) } by {
+  prove every scan, _ in layout.placements {
+    share_frame(retracted.placements, scan, far) == layout.relies_on(scan, link)
+      and share_frame(retracted.placements, scan, near)
+        == (share_frame(layout.placements, scan, link.from) and not layout.relies_on(scan, link))
+  } by {
+    only_one_side_shares_a_frame(layout, link, retracted, scan, near)
+    only_one_side_shares_a_frame(layout, link, retracted, scan, far)  // Likewise for the far side.
     only_trusted_links_are_relied_on(layout, scan, link)
   }
+
+  same_scans_same_count(
+    layout,
+    retracted,
+    scan => layout.relies_on(scan, link),
+    scan => share_frame(retracted.placements, scan, far),
+  )
+  same_scans_same_count(
+    layout,
+    retracted,
+    scan => share_frame(layout.placements, scan, link.from) and not layout.relies_on(scan, link),
+    scan => share_frame(retracted.placements, scan, near),
+  )
 }
 
-proof fn tasks_cover_the_loops(layout: Layout, suspects: [Suspect], tasks: [Task]) {
-  require are_suspects_among(suspects, layout.links, layout)
-  require every suspect in suspects {
-    every at in suspect.loops { has_task(tasks, at) }
-  }
+proof fn only_one_side_shares_a_frame(
+  layout: Layout,
+  link: Link,
+  retracted: Layout,
+  a: Scan,
+  b: Scan,
+) {
+  require lacks_only(retracted, layout, link) and is_on_no_loop(layout, link)
+  require layout.placements.has(a) and layout.placements.has(b)
+  claim share_frame(retracted.placements, a, b)
+    == (share_frame(layout.placements, a, b)
+      and layout.relies_on(a, link) == layout.relies_on(b, link))
 
-  require share_no_loop(tasks) and starts_with_most(tasks, suspects)
-  require every task in tasks { task.fits(suspects) }
-  claim cover_reported_loops(tasks, layout)
-  claim every link in layout.links {
-    if could_explain_all(layout, link) { tasks.size <= 1 }
-  }
-
-  prove every at, conflict in layout.conflicts { has_task(tasks, at) } by {
-    closing_link_is_in_doubt(layout, at)
-    prove any suspect in suspects { suspect.link == conflict.link and suspect.loops.has(at) }
-  }
-
-  prove every task in tasks {
-    every at in task.loops { at < layout.conflicts.size }
-  }
-
-  prove every suspect in suspects {
-    if could_explain_all(layout, suspect.link) { tasks.size <= 1 }
-  } by {
-    one_suspect_makes_one_task(suspects, tasks, suspect)
-  }
+  new_origin_is_on_same_side(layout, link, retracted, a)
+  new_origin_is_on_same_side(layout, link, retracted, b)
+  each_side_stays_joined(layout, link, retracted, a)
+  each_side_stays_joined(layout, link, retracted, b)
 }
