@@ -31,24 +31,25 @@ pub spec fn fits_exactly(from: Pose, offset: Offset, to: Pose) -> Bool {
     and to.turns == (from.turns + offset.turns) % 4
 }
 
-pub spec fn are_within(a: Pose, b: Pose, tolerance: Int) -> Bool {
-  a.turns == b.turns and squared_distance(a, b) <= tolerance * tolerance
+pub spec fn are_close_ignoring_turns(a: Pose, b: Pose, limit: Int) -> Bool {
+  squared_distance(a, b) <= limit * limit
 }
 
-// Whether `miss` says how far apart two poses are: the distance rounded up to a whole millimeter,
-// and the fewest quarter turns, in either direction, that take one to the other.
-pub spec fn is_miss_between(miss: Miss, a: Pose, b: Pose) -> Bool {
-  is_root_rounded_up(miss.distance, squared_distance(a, b))
-    and miss.turns <= 2
-    and ((a.turns + miss.turns) % 4 == b.turns or (b.turns + miss.turns) % 4 == a.turns)
+pub spec fn are_close_with_same_turns(a: Pose, b: Pose, limit: Int) -> Bool {
+  a.turns == b.turns and are_close_ignoring_turns(a, b, limit)
 }
 
-pub spec fn are_in_reach(a: Pose, b: Pose, radius: Int) -> Bool {
-  squared_distance(a, b) <= radius * radius
-}
-
+// Whether it's the straight line between two poses, rounded up to a whole millimeter.
 pub spec fn is_distance_between(distance: Distance, a: Pose, b: Pose) -> Bool {
   is_root_rounded_up(distance, squared_distance(a, b))
+}
+
+// Whether `miss` has the distance between two poses, and the fewest quarter turns, in either
+// direction, that take one to the other.
+pub spec fn is_miss_between(miss: Miss, a: Pose, b: Pose) -> Bool {
+  is_distance_between(miss.distance, a, b)
+    and miss.turns <= 2
+    and ((a.turns + miss.turns) % 4 == b.turns or (b.turns + miss.turns) % 4 == a.turns)
 }
 
 spec fn is_root_rounded_up(root: Int, squared: Int) -> Bool {
@@ -96,7 +97,7 @@ pub fn Pose.offset_to(self, other: Pose) -> Offset {
 
 // How far apart two poses are, or none if they agree to within the tolerance.
 pub fn miss_beyond(a: Pose, b: Pose, tolerance: Distance) -> Miss? {
-  claim (result is none) == are_within(a, b, tolerance)
+  claim (result is none) == are_close_with_same_turns(a, b, tolerance)
   claim if result is some(miss) { is_miss_between(miss, a, b) }
 
   // Nobody is shown a miss that looks as if it were allowed.
@@ -110,7 +111,7 @@ pub fn miss_beyond(a: Pose, b: Pose, tolerance: Distance) -> Miss? {
 
 // The straight-line distance, rounded up, or none if it's beyond the radius. Turns don't count.
 pub fn distance_within(a: Pose, b: Pose, radius: Radius) -> Distance? {
-  claim (result is not none) == are_in_reach(a, b, radius)
+  claim (result is not none) == are_close_ignoring_turns(a, b, radius)
   claim if result is some(distance) { is_distance_between(distance, a, b) and distance <= radius }
 
   squared = squared_gap(a, b)

@@ -6,7 +6,7 @@ import ./frames {
   Placements, differ_only_in_lone_scans, follows_links, has_chain, has_no_shortcuts,
   origins_come_first, share_frame,
 }
-import ./geometry { Distance, Miss, are_within, fits_exactly, is_miss_between }
+import ./geometry { Distance, Miss, are_close_with_same_turns, fits_exactly, is_miss_between }
 import ./journal { Journal, Link, Scan }
 
 // An unused link, and how far it puts its `to` scan from where that scan was placed.
@@ -31,7 +31,7 @@ pub type Layout {
 pub spec fn agrees(placed: Placements, link: Link, tolerance: Distance) -> Bool {
   placed.get(link.from) is some(from)
     and placed.get(link.to) is some(to)
-    and are_within(from.pose.forward(link.offset), to.pose, tolerance)
+    and are_close_with_same_turns(from.pose.forward(link.offset), to.pose, tolerance)
 }
 
 // Whether the conflict's miss is the gap between where its link puts a scan and where that scan is.
@@ -41,7 +41,7 @@ pub spec fn has_true_miss(placed: Placements, conflict: Conflict) -> Bool {
     and is_miss_between(conflict.miss, from.pose.forward(conflict.link.offset), to.pose)
 }
 
-// Each link was checked without overflow, and is reported just if it doesn't agree.
+// Each link was checked without overflow, and is reported if, and only if, it doesn't agree.
 pub spec fn reports_misses(layout: Layout, tolerance: Distance) -> Bool {
   every link in layout.links {
     layout.placements[link.from].pose.forward(link.offset) returns _
@@ -70,15 +70,6 @@ pub fn Layout.of(journal: Journal, tolerance: Distance) -> Layout {
   }
 
   // A link is reported if, and only if, it misses by more than the tolerance.
-  claim every link in result.links {
-    agrees(result.placements, link, tolerance)
-      or any conflict in result.conflicts { conflict.link == link }
-  }
-
-  claim every conflict in result.conflicts {
-    result.links.has(conflict.link) and not agrees(result.placements, conflict.link, tolerance)
-  }
-
   claim reports_misses(result, tolerance)
 
   // Each is reported once, with the true size of its miss.
@@ -173,6 +164,11 @@ pub spec fn leads(path: [Link], start: Scan, end: Scan) -> Bool {
 
 pub spec fn Layout.trusts(self, link: Link) -> Bool {
   @placements.get(link.from)?.via == link or @placements.get(link.to)?.via == link
+}
+
+// The scan that a trusted link places, which is its end that's further from the origin.
+pub spec fn Layout.far_end(self, trusted: Link) -> Scan {
+  if @placements.get(trusted.to)?.via == trusted { trusted.to } else { trusted.from }
 }
 
 // Whether the link is on the trusted chain that leads to the scan from its origin.

@@ -1,6 +1,8 @@
 // Finds the scans that are close enough to one scan to measure a link to.
 import ./frames { share_frame }
-import ./geometry { Distance, Offset, Radius, are_in_reach, fits_exactly, is_distance_between }
+import ./geometry {
+  Distance, Offset, Radius, are_close_ignoring_turns, fits_exactly, is_distance_between,
+}
 import ./journal { Scan }
 import ./layout { Layout }
 
@@ -10,7 +12,11 @@ pub data Neighbor { scan: Scan, distance: Distance, offset: Offset }
 pub spec fn is_near(layout: Layout, center: Scan, scan: Scan, radius: Radius) -> Bool {
   scan != center
     and share_frame(layout.placements, center, scan)
-    and are_in_reach(layout.placements[center].pose, layout.placements[scan].pose, radius)
+    and are_close_ignoring_turns(
+      layout.placements[center].pose,
+      layout.placements[scan].pose,
+      radius,
+    )
 }
 
 // Going from the center by the offset gives exactly the scan's pose, and that's how far away it is.

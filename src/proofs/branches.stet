@@ -147,13 +147,12 @@ proof fn branch_members(layout: Layout, top: Scan, scan: Scan) {
 proof fn sides_are_branches(layout: Layout, link: Link) {
   require layout.trusts(link)
 
-  spec far =
-    branch_size(layout, if layout.placements[link.to].via == link { link.to } else { link.from })
+  spec far = branch_size(layout, layout.far_end(link))
   claim smaller_side(layout, link)
     == min(far, branch_size(layout, layout.placements[link.from].origin) - far)
 
   scans = layout.placements.keys()
-  top = if layout.placements[link.to].via == link { link.to } else { link.from }
+  top = layout.far_end(link)
   origin = layout.placements[link.from].origin
   prove every scan in scans {
     (way_down(layout, top, scan) is not none) == layout.relies_on(scan, link)

@@ -31,5 +31,6 @@ pub proof fn true_offsets_pass_on_drift(
 }
 
 pub proof fn poses_differ_as_drifts_do(real: Pose, a: Pose, b: Pose, tolerance: Int) {
-  claim are_within(a, b, tolerance) == drift(real, a).is_near(drift(real, b), tolerance)
+  claim are_close_with_same_turns(a, b, tolerance)
+    == drift(real, a).is_near(drift(real, b), tolerance)
 }

@@ -81,7 +81,7 @@ proof fn joined_by_closing_link(layout: Layout, link: Link, retracted: Layout, c
 spec fn top_of_side(layout: Layout, link: Link, scan: Scan) -> Scan {
   opaque
   if not layout.relies_on(scan, link) { return layout.placements.get(scan)?.origin else scan }
-  if layout.placements.get(link.to)?.via == link { link.to } else { link.from }
+  layout.far_end(link)
 }
 
 proof fn loops_join_the_same_sides(layout: Layout, link: Link, closing: Link) {
@@ -116,12 +116,8 @@ proof fn sides_become_frames(layout: Layout, link: Link, retracted: Layout) {
     == min(frame_size(retracted, link.from), frame_size(retracted, link.to))
 
   trusted_links_close_no_loop(layout, link, link)
-  (near, far) = if layout.relies_on(link.to, link) {
-    (link.from, link.to)
-  } else {
-    (link.to, link.from)
-  }
-
+  far = layout.far_end(link)
+  near = link.other_end(far)
   prove every scan, _ in layout.placements {
     share_frame(retracted.placements, scan, far) == layout.relies_on(scan, link)
       and share_frame(retracted.placements, scan, near)
