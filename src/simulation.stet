@@ -69,7 +69,8 @@ fn Simulation.new(settings: Settings) -> Simulation {
 
 fn Simulation.play(edit self, event: Event, print: fn(Str)) {
   spec earlier = old self
-  claim @has_played(event, earlier) and @has_done_no_more(event, earlier)
+  claim @has_played(event, earlier)
+  claim @has_done_no_more(event, earlier)
 
   // What's printed for a laptop only ever comes from its own layout.
   claim before print_layout(owners, shown, stated, _) {
