@@ -21,6 +21,9 @@ pub fn unmarked(word: Str) -> Str {
 
 // Whether a name's character has the bidirectional class R or AL in Unicode 17. The `unicode`
 // package doesn't have the classes. This can be wrong for a format character, which no name has.
+//
+// Whenever Stet's `unicode.version` changes, check these ranges against that version's
+// DerivedBidiClass.txt. report.tests has its own list, which needs checking too.
 fn is_right_to_left(c: Char) -> Bool {
   match Int(c) {
     // These digits, punctuation marks and symbols are exceptions to the blocks below.

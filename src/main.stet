@@ -3,9 +3,10 @@
 import cli
 import io
 import system
+import ./cleaning { BadLine }
 import ./geometry { Distance }
 import ./invent { Plan, write_script }
-import ./script { BadLine, Script }
+import ./script { Script }
 import ./simulation { Settings }
 
 // Simulates survey laptops that merge their links between scans.

@@ -1,6 +1,5 @@
 // Reads the script of a survey, which has one event on each line. README.md describes the format.
-import unicode
-import ./direction { unmarked }
+import ./cleaning { BadLine, words_of }
 import ./geometry { Offset, Radius, Turns }
 import ./journal { EntryId, EntryNumber, Measurement, Scan }
 import ./radio { Contact, Faults, Percent }
@@ -18,8 +17,6 @@ pub type Event =
 
 // An event only names laptops that have joined by then.
 pub type Script { laptops: Set<Text>, pub readonly events: List<Event> }
-
-pub data BadLine { reason: Text }
 
 table Keyword | usage: Str {
   laptops     | "laptops NAME..."
@@ -39,18 +36,7 @@ fn unexpected(word: Str, wanted: Str) -> BadLine { BadLine { reason: "`{word}` i
 pub fn Script.new() -> Script { Script { laptops: Set(), events: [] } }
 
 pub fn Script.add_line(edit self, line: [u8]) {
-  // What an editor shows as the next line would be taken for more names, or more of a comment.
-  if line.trim().utf8_lossy().chars.any(is_line_break) {
-    fail BadLine { reason: "it has a line break that isn't LF or CR LF" }
-  }
-
-  text = line.cut('#').0.utf8() else fail BadLine { reason: "it isn't UTF-8" }
-  typed = text.words().map(word => unmarked(word))  // A name may have been copied from a table.
-  for word in typed { check_visible(word) }
-
-  // Keyboards differ in how they encode an accent, and that mustn't make two scans of one.
-  normalized = unicode.nfc(typed.join(" "))
-  words = normalized.words().list()
+  words = words_of(line)
   first = words.first() else return
   keyword = Keyword.from_name(first)
     else fail unexpected(first, "one of: {Keyword.all.map(known => known.name).join(", ")}")
@@ -81,26 +67,6 @@ pub fn Script.add_line(edit self, line: [u8]) {
   }
 }
 
-fn is_line_break(c: Char) -> Bool { c is '\n'..='\r' | '\u{85}' | '\u{2028}' | '\u{2029}' }
-
-// A character that can't be seen would make a second scan that prints just like the first.
-fn check_visible(word: Str) {
-  for c in word.chars {
-    if c.is_unsafe_to_print() { fail BadLine { reason: "it has a control character" } }
-    if is_invisible(c) {
-      fail BadLine { reason: "it has an invisible character, U+{Int(c).hex(4).upper_ascii()}" }
-    }
-  }
-}
-
-// U+2800 is the blank braille cell, which Unicode counts as a symbol.
-fn is_invisible(c: Char) -> Bool {
-  c.is_space()
-    or unicode.is_default_ignorable(c)
-    or unicode.category(c) == :format
-    or c == '\u{2800}'
-}
-
 // Two laptops with one name would give different entries the same ids.
 fn Script.declare(edit self, name: Str) {
   if not @laptops.add(name) {
@@ -115,13 +81,13 @@ fn Script.laptop(self, name: Str) -> Text {
   name
 }
 
-fn parse_contact(first: Str, second: Str, options: [Str]) -> Contact {
+fn parse_contact(first: Str, second: Str, options: [Text]) -> Contact {
   if first == second { fail BadLine { reason: "a laptop can't meet itself" } }
   var contact = Contact { first, second }
   for option in options.chunks(2) {
     match option {
       ["for", count] =>
-        contact.length = parse_size(count) else fail unexpected(count, "a number of messages")
+        contact.length = parse_number(count, 0, Size.largest(), "a number of messages")
       ["lose", number] =>
         contact.lost.push(parse_number(number, 1, Int.max_value(), "a message's number"))
       ["crash", name] => {
@@ -135,7 +101,7 @@ fn parse_contact(first: Str, second: Str, options: [Str]) -> Contact {
   contact
 }
 
-fn parse_faults(options: [Str]) -> Faults {
+fn parse_faults(options: [Text]) -> Faults {
   var faults = Faults {}
   for option in options.chunks(2) {
     match option {
@@ -153,8 +119,6 @@ fn parse_id(word: Str) -> EntryId? {
   (author, number) = word.cut_last(':')
   EntryId { author, number: try EntryNumber.of(try (try number).parse_digits(10)) }
 }
-
-fn parse_size(word: Str) -> Size? { Size.of(try word.to_int()) }
 
 fn parse_length(word: Str) -> i32 {
   i32(

@@ -74,6 +74,9 @@ test refusal {
 expect parse("link amal a b 0 0 2147483648 0") fails BadLine { .. }
 expect parse("near amal a 2147483648") fails BadLine { .. }
 expect parse("meet amal badr for") fails BadLine { .. }
+expect parse("meet amal badr for 72057594037927936") succeeds
+expect parse("meet amal badr for 72057594037927937") fails BadLine { .. }
+expect refusal("sync\u{2000}") == "it has an invisible character, U+2000"  // In NFC it's U+2002.
 expect refusal("link amal a \u{200e}a\u{200e} 0 0 0 0") == "a link needs two different scans"
 expect refusal("laptops amal\u{200e}") == "there's already a laptop called `amal`"
 
