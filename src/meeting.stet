@@ -47,10 +47,13 @@ pub fn hold(
   // What's lacking is counted once they've parted, and any crash has happened.
   claim are_true_shortfalls(result.shortfalls, laptops, contact)
 
-  before = [contact.first, contact.second].map(name => (name, entry_count(laptops, name)))
+  first_had = entry_count(laptops, contact.first)
+  second_had = entry_count(laptops, contact.second)
   tally = network.connect(edit laptops, contact, observe)
-  gains =
-    before.map(((name, had)) => Gain { laptop: name, count: entry_count(laptops, name) - had })
+  gains: List<Gain> = [
+    Gain { laptop: contact.first, count: entry_count(laptops, contact.first) - first_had },
+    Gain { laptop: contact.second, count: entry_count(laptops, contact.second) - second_had },
+  ]
   Outcome { tally, gains, shortfalls: shortfalls(laptops, contact) }
 }
 
@@ -60,9 +63,17 @@ fn shortfalls(laptops: Laptops, contact: Contact) -> List<Shortfall> {
   proved require are_consistent(laptops)
   claim are_true_shortfalls(result, laptops, contact)
 
-  in_both = laptops[contact.first].journal.count_shared(laptops[contact.second].journal)
-  [
-    Shortfall { laptop: contact.first, count: entry_count(laptops, contact.second) - in_both },
-    Shortfall { laptop: contact.second, count: entry_count(laptops, contact.first) - in_both },
-  ].filter(shortfall => shortfall.count > 0)
+  first = laptops[contact.first].journal
+  second = laptops[contact.second].journal
+  in_both = first.count_shared(second)
+  var found = List<Shortfall>()
+  if second.entries.size > in_both {
+    found.push(Shortfall { laptop: contact.first, count: second.entries.size - in_both })
+  }
+
+  if first.entries.size > in_both {
+    found.push(Shortfall { laptop: contact.second, count: first.entries.size - in_both })
+  }
+
+  found
 }

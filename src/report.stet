@@ -173,15 +173,14 @@ fn print_neighbor(neighbor: Neighbor, print: fn(Str)) {
 }
 
 pub fn print_meeting(contact: Contact, outcome: Outcome, print: fn(Str)) {
-  gains = outcome.gains.map(gain => {
+  var counts = outcome.gains.map(gain => {
     verb = if contact.crashing.has(gain.laptop) { "crashes and keeps" } else { "gains" }
     "{gain.laptop} {verb} {gain.count}"
   })
 
-  lacks = outcome.shortfalls.map(shortfall => "{shortfall.laptop} still lacks {shortfall.count}")
-  counts = (gains + lacks).join(", ")
+  for lack in outcome.shortfalls { counts.push("{lack.laptop} still lacks {lack.count}") }
   Tally { sent, lost } = outcome.tally
-  print("{contact.first} meets {contact.second}: {sent} sent, {lost} lost, {counts}")
+  print("{contact.first} meets {contact.second}: {sent} sent, {lost} lost, {counts.join(", ")}")
 }
 
 pub fn print_transmission(transmission: Transmission, print: fn(Str)) {
