@@ -33,7 +33,8 @@ Scripts:
 - Names are put in Unicode's form NFC and then compared byte by byte, so `s10` comes before `s2`.
 - A name can't hold a `#`. Nor can it hold the zero-width joiners of some Persian words and emoji, or
   the format characters that arrange hieroglyphs or span Arabic numbers.
-- U+200E is dropped from the ends of a keyword or a number too.
+- U+200E is dropped from the ends of a keyword or a number too. Where a direction mark is refused, the
+  message calls it a control character.
 - A link joins two different scans, and each of its lengths fits in 32 bits (about 2,147 km).
 - A number can have a plus sign or leading zeros, so `+5` and `005` are both 5, and are printed as 5.
 - If a line repeats `for`, `loss`, `delay` or `repeat`, the last one counts.
